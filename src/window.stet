@@ -1,0 +1,98 @@
+// One home's frames, from the moment they're queued until they're acknowledged.
+//
+// Frames are numbered from 0 and the numbers never wrap, so an old one can't be mistaken for a new
+// one. A card that needs 802.11's sequence numbers takes the low 12 bits.
+import ./rates { BurstBytes, FrameSize, framing_bytes, max_frames }
+
+// Up to 64 frames. Bit i stands for the frame whose number is first + i.
+pub data Frames { first: Size, bits: u64 }
+
+pub fn Frames.has(self, number: Int) -> Bool {
+  @first <= number < @first + max_frames and has_bit(@bits, number - @first)
+}
+
+pub fn Frames.count(self) -> Int { @bits.count_ones() }
+
+// The frames' numbers, lowest first.
+pub fn Frames.numbers(self) -> Numbers { Numbers { first: @first, bits: @bits } }
+
+pub type Numbers { first: Size, bits: u64 }
+
+pub Numbers is Iterator {
+  fn next(edit self) -> Int? {
+    if @bits == 0 { return none }
+    number = @first + @bits.trailing_zeros()
+    @bits &= @bits - 1
+    number
+  }
+}
+
+fn has_bit(bits: u64, at: Int) -> Bool { 0 <= at < 64 and ((bits >> at) & 1) == 1 }
+
+// How many frames a receiver can hold, counting from the oldest one that it's missing.
+pub type WindowSize = Int where 1 <= it <= max_frames
+
+// The frames that were chosen for a burst, and their length on the air.
+pub data Selection { frames: Frames, bytes: BurstBytes }
+
+// The queue is exactly as long as the receiver's window, so whatever is in it may be sent.
+pub type Window {
+  pub readonly size: WindowSize,
+  // The oldest frame that isn't acknowledged, or end if there's none.
+  pub readonly start: Size = 0,
+  pub readonly end: Size = 0,  // The number that the next frame will get.
+  waiting: u64 = 0,  // Bit i is set if frame start + i is queued and isn't acknowledged.
+  sizes: [FrameSize; max_frames] = [1; max_frames],  // Indexed by a frame's number, modulo 64.
+} where start <= end <= start + size
+
+pub fn Window.new(size: WindowSize) -> Window { Window { size } }
+
+// The frames that are queued and aren't acknowledged.
+pub fn Window.missing(self) -> Frames { Frames { first: @start, bits: @waiting } }
+
+pub fn Window.is_empty(self) -> Bool { @waiting == 0 }
+
+// How many more frames can be queued now.
+pub fn Window.room(self) -> Int { @start + @size - @end }
+
+// Queues a frame and returns its number, or returns none if the window is full.
+pub fn Window.push(edit self, size: FrameSize) -> Size? {
+  if @room() == 0 { return none }
+  number = @end
+  @sizes[number % max_frames] = size
+  @waiting |= u64(1) << (number - @start)
+  @end += 1
+  number
+}
+
+// Chooses the oldest missing frames, for as long as they keep within both limits. It never skips a
+// frame to fit a later one, since the oldest is the one that holds the window back.
+pub fn Window.select(self, max_count: Int, max_bytes: Int) -> Selection {
+  var left = @waiting, bytes = 0
+  for _ in 0..min(max_count, max_frames) {
+    if left == 0 { break }
+    longer = bytes + @sizes[(@start + left.trailing_zeros()) % max_frames] + framing_bytes
+    if longer > max_bytes { break }
+    bytes = longer
+    left &= left - 1
+  }
+
+  Selection { frames: Frames { first: @start, bits: @waiting & ~left }, bytes }
+}
+
+// Marks frames as acknowledged, where bit i stands for frame start + i, and slides the window up to
+// the oldest that's still missing. Returns those that hadn't been acknowledged before.
+pub fn Window.acknowledge(edit self, arrived: u64) -> Frames {
+  fresh = Frames { first: @start, bits: @waiting & arrived }
+  left = @waiting & ~arrived
+  if left == 0 {
+    @start = @end
+    @waiting = 0
+  } else {
+    done = left.trailing_zeros()
+    @start += done
+    @waiting = left >> done
+  }
+
+  fresh
+}
