@@ -1,0 +1,90 @@
+// Learns how well each speed works for one home, and ranks the speeds.
+import ./rates { Chain, Rate, Stage, max_frames, most_robust, rate_count }
+
+// A probability in fixed point, so that a driver needs no floating-point unit.
+pub const certain = 1 << 16
+pub type Chance = u32 where it <= certain
+
+// A speed that delivers nine frames in ten is good enough to fall back on.
+const reliable = certain * 9 / 10
+
+// The past counts for at most this many frames in an average.
+const max_weight = 64
+
+// While a speed goes untried, its past counts for half as much after each such stretch of airtime.
+// That lets one or two small probes overturn what was learned before the weather changed.
+const half_life_ns = 100_000_000
+
+type Weight = u32 where it <= max_weight
+
+// The frames that one stage of a chain put on the air, counting each of up to 255 tries.
+pub type Trials = Int where 1 <= it <= 255 * max_frames
+
+// What's known about one speed.
+pub type Estimate {
+  pub readonly sent: Size = 0,  // Frames that were put on the air, counting each try.
+  pub readonly arrived: Size = 0,
+  pub readonly success: Chance = 0,  // The moving average. It's 0 until the speed has been tried.
+  weight: Weight = 0,
+  tried_at_ns: Size = 0,
+}
+
+Estimate is Equal
+
+pub fn Estimate.success_percent(self) -> Int { (Int(@success) * 100 + certain / 2) / certain }
+
+// The average weighs each frame alike, whether it came in a long burst or a short one.
+fn Estimate.record(edit self, sent: Trials, arrived: Size, now_ns: Size) {
+  require arrived <= sent, now_ns >= @tried_at_ns
+
+  half_lives = (now_ns - @tried_at_ns) / half_life_ns
+  past = if half_lives < 32 { Int(@weight >> half_lives) } else { 0 }
+  @success = u32((Int(@success) * past + arrived * certain) / (past + sent))
+  @weight = u32(min(past + sent, max_weight))
+  @tried_at_ns = now_ns
+  @sent += sent
+  @arrived += arrived
+}
+
+pub type Learner { estimates: [Estimate; rate_count] = [Estimate {}; rate_count] }
+
+Learner is Equal
+
+pub fn Learner.new() -> Learner { Learner {} }
+
+pub fn Learner.estimate(self, rate: Rate) -> Estimate { @estimates[Int(rate)] }
+
+// The clock is the home's own airtime, so it stands still while the home is idle.
+pub fn Learner.record(edit self, rate: Rate, sent: Trials, arrived: Size, now_ns: Size) {
+  @estimates[Int(rate)].record(sent, arrived, now_ns)
+}
+
+// What a speed is expected to deliver, in units of 1/certain kbit/s.
+pub fn Learner.goodput(self, rate: Rate) -> Int { Int(@estimate(rate).success) * rate.kbps }
+
+// The speed that delivers the most. A tie goes to the slower one.
+pub fn Learner.best(self) -> Rate { @best_among(_ => true) }
+
+// The best speed that passes a test, or the most robust if none of those does better than it.
+fn Learner.best_among(self, is_allowed: fn(Rate) -> Bool) -> Rate {
+  var best = most_robust, most = @goodput(most_robust)
+  for rate in Rate.all {
+    goodput = @goodput(rate)
+    if goodput > most and is_allowed(rate) { (best, most) = (rate, goodput) }
+  }
+
+  best
+}
+
+// The best speed, the best one that's slower, and a reliable one that's slower still. A try that
+// goes unanswered suggests a fade, so the chain never falls back to a faster speed.
+pub fn Learner.chain(self) -> Chain {
+  best = @best()
+  second = @best_among(rate => Int(rate) < Int(best))
+  safe = @best_among(rate => Int(rate) < Int(second) and @estimate(rate).success >= reliable)
+  Chain(
+    Stage { rate: best, tries: 2 },
+    Stage { rate: second, tries: 1 },
+    Stage { rate: safe, tries: 1 },
+  )
+}

@@ -1,0 +1,50 @@
+// A learner that has seen 100 frames at each speed, of which the given number arrived.
+fn taught(percents: [Size]) -> Learner {
+  var learner = Learner()
+  for index, percent in percents { learner.record(Rate.all[index], 100, percent, 0) }
+  learner
+}
+
+fn speeds(learner: Learner) -> List<Int> { learner.chain().stages.map(stage => Int(stage.rate)) }
+
+expect speeds(Learner()) == [0, 0, 0, 0]
+expect speeds(taught([0, 0, 0, 0, 0, 0, 0, 0])) == [0, 0, 0, 0]
+expect speeds(taught([100, 100, 100, 100, 100, 100, 100, 100])) == [7, 6, 5, 0]
+
+// 60% of 52 Mbit/s beats 75% of 39, and the third stage passes over the shaky 26.
+expect speeds(taught([100, 100, 95, 80, 75, 60, 10, 0])) == [5, 4, 2, 0]
+
+// Half of 13 Mbit/s ties with all of 6.5.
+expect taught([100, 50]).best() == :mcs0
+expect taught([100, 51]).best() == :mcs1
+
+test "one bad burst dents a long record, and several overturn it" {
+  var learner = taught([100, 100])
+  learner.record(:mcs1, 16, 0, 0)
+  expect learner.estimate(:mcs1).success_percent() == 80 and learner.best() == :mcs1
+  for _ in 0..3 { learner.record(:mcs1, 16, 0, 0) }
+  expect learner.best() == :mcs0
+  expect learner.estimate(:mcs1).sent == 164 and learner.estimate(:mcs1).arrived == 100
+}
+
+test "old evidence gives way to one small probe" {
+  var learner = taught([100, 0])
+  learner.record(:mcs1, 4, 4, each(700_000_000, 1 << 56))
+  expect learner.estimate(:mcs1).success == certain
+}
+
+test "the average follows a plain one in floating point" (samples: List<(u8, u8, u8)>) {
+  var learner = Learner(), mean = 0.0, weight = 0, now_ms = 0
+  for (arrived, lost, gap_ms) in samples {
+    sent = Int(arrived) + Int(lost)
+    if sent == 0 { continue }
+    now_ms += gap_ms
+    for _ in 0..gap_ms / 100 { weight /= 2 }
+    mean = (mean * F64(weight) + F64(arrived)) / F64(weight + sent)
+    weight = min(weight + sent, 64)
+    learner.record(:mcs3, sent, arrived, now_ms * 1_000_000)
+
+    // Each update rounds down by under one unit, and keeps at most 64/65 of the earlier error.
+    expect (F64(learner.estimate(:mcs3).success) - mean * 65536.0).abs() <= 65.0
+  }
+}
