@@ -45,6 +45,8 @@ pub type Window {
   sizes: [FrameSize; max_frames] = [1; max_frames],  // Indexed by a frame's number, modulo 64.
 } where start <= end <= start + size
 
+Window is Equal
+
 pub fn Window.new(size: WindowSize) -> Window { Window { size } }
 
 // The frames that are queued and aren't acknowledged.

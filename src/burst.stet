@@ -1,0 +1,45 @@
+// What the driver hands to the card, and what the card hands back.
+import ./rates { BurstBytes, Chain }
+import ./window { Frames }
+
+pub data Burst {
+  id: Size,  // Counts a home's bursts. The report has to quote it.
+  frames: Frames,
+  bytes: BurstBytes,
+  chain: Chain,
+}
+
+// The card sends the whole burst on each try, and stops when the home answers with a bitmap. So
+// only the last try was answered, and a burst that got no answer has an empty bitmap.
+pub data Report {
+  burst_id: Size,
+  attempts: [u8; 4],  // The tries that were made at each stage of the chain.
+  arrived: u64,       // Bit i stands for frame burst.frames.first + i.
+}
+
+// Why a report was refused. To believe it would lose a frame or judge a speed that wasn't used.
+pub type BadReport = not_in_flight | too_many_attempts | arrived_without_being_sent
+
+pub BadReport is Shown {
+  fn text(self) -> Text {
+    match self {
+      :not_in_flight => "the report isn't about the burst that's in flight"
+      :too_many_attempts => "the report has more attempts than the retry chain allowed"
+      :arrived_without_being_sent => "the report acknowledges a frame that wasn't sent"
+    }
+  }
+}
+
+// How long the burst held the air.
+pub fn Burst.airtime_ns(self, report: Report) -> Int {
+  var total = 0
+  for index, stage in @chain.stages {
+    total += Int(report.attempts[index]) * stage.rate.airtime_ns(@bytes)
+  }
+
+  total
+}
+
+// How many of the burst's own frames arrived. A bitmap can have others too, from an earlier burst
+// whose answer was lost, and those say nothing about this burst's speeds.
+pub fn Burst.arrivals(self, report: Report) -> Int { (@frames.bits & report.arrived).count_ones() }

@@ -1,0 +1,105 @@
+fn Home.fill(edit self, size: FrameSize) {
+  while @enqueue(size) is not none {}
+}
+
+fn Home.started(edit self) -> Burst { @start_burst() else panic("there's a frame to send") }
+
+fn Home.report(edit self, attempts: [u8; 4], arrived: u64) -> List<Int> {
+  @finish_burst(Report { burst_id: @totals.bursts, attempts, arrived }).numbers().list()
+}
+
+// A home with a full queue, which has seen every speed work. Its chain is mcs7, 6, 5 and 0.
+fn clear_sky(settings: Settings = Settings {}) -> Home {
+  var home = Home(settings)
+  for rate in Rate.all { home.learner.record(rate, 100, 100, 0) }
+  home.fill(1500)
+  home
+}
+
+fn Home.counts(self) -> List<(Int, Int)> {
+  Rate.all.map(rate => (@estimate(rate).sent - 100, @estimate(rate).arrived - 100))
+}
+
+test "there's one burst at a time, and none without a frame" {
+  var home = Home()
+  expect home.start_burst() is none
+  expect home.enqueue(100) == 0
+  expect home.started().chain.stages.all(stage => stage.rate == :mcs0)
+  expect home.enqueue(100) == 1
+  expect home.start_burst() is none
+  expect home.report([1, 0, 0, 0], 1) == [0]
+  expect home.started().frames.numbers().list() == [1]
+}
+
+test "a faster chain carries a longer burst" {
+  var slow = Home(), fast = clear_sky()
+  slow.fill(1500)
+
+  // 48.5 ms are left after five tries' overhead. A frame takes 9.48 ms of it, or 2.73 ms.
+  expect slow.started().frames.count() == 5
+  expect fast.started().frames.count() == 17
+}
+
+test "the largest frame fits the shortest limit" {
+  var home = Home(Settings { time_limit_us: 16_000 })
+  home.fill(2304)
+  expect home.started().frames.count() == 1
+}
+
+test "only the missing frames are sent again, with new ones behind them" {
+  var home = Home()
+  home.fill(1500)
+  _ = home.started()
+  expect home.report([1, 0, 0, 0], 0b10110) == [1, 2, 4]
+  expect home.started().frames.numbers().list() == [0, 3, 5, 6, 7]
+  expect home.totals.delivered == 3 and home.totals.resent == 2
+}
+
+test "failed tries are blamed, the last is credited, and later stages are left alone" {
+  var home = clear_sky()
+  _ = home.started()
+  _ = home.report([2, 1, 0, 0], 0b111)
+  expect home.counts() == [(0, 0), (0, 0), (0, 0), (0, 0), (0, 0), (0, 0), (17, 3), (34, 0)]
+  expect home.totals.airtime_ns == 3 * 300_000 + 17 * 1540 * (2 * 124 + 137)
+}
+
+test "a quiet home gets one frame, and its answer can acknowledge the burst before" {
+  var home = clear_sky()
+  _ = home.started()
+  expect home.report([2, 1, 1, 1], 0) == []
+  expect home.totals.unanswered_run == 1
+  burst = home.started()
+  expect burst.frames.numbers().list() == [0]
+  rate = burst.chain.stages[0].rate
+  before = home.estimate(rate)
+
+  expect home.report([1, 0, 0, 0], 0b1101) == [0, 2, 3]
+  expect home.estimate(rate).arrived == before.arrived + 1
+  expect home.started().frames.numbers().list()[..3] == [1, 4, 5]
+}
+
+test "a report that can't be true is refused, and changes nothing" {
+  var home = clear_sky()
+  expect home.report([1, 0, 0, 0], 0) fails :not_in_flight
+  _ = home.started()
+  before = home
+  stale = Report { burst_id: 7, attempts: [1, 0, 0, 0], arrived: 1 }
+  expect home.finish_burst(stale) fails :not_in_flight
+  expect home.report([3, 0, 0, 0], 1) fails :too_many_attempts
+  expect home.report([2, 1, 1, 2], 1) fails :too_many_attempts
+  expect home.report([1, 0, 0, 0], 1 << 17) fails :arrived_without_being_sent
+  expect home.report([0, 0, 0, 0], 1) fails :arrived_without_being_sent
+  expect home == before
+  expect home.report([1, 0, 0, 0], 1 << 16) == [16]
+}
+
+test "a burst that never went out judges no speed, and is offered again" {
+  var home = clear_sky()
+  first = home.started()
+  if each(true, false) { home.cancel_burst() } else { _ = home.report([0; 4], 0) }
+  expect home.counts().all(count => count == (0, 0))
+  expect home.started().frames == first.frames
+
+  late = Report { burst_id: first.id, attempts: [1, 0, 0, 0], arrived: 1 }
+  expect home.finish_burst(late) fails :not_in_flight
+}
