@@ -7,6 +7,7 @@ pub data Burst {
   frames: Frames,
   bytes: BurstBytes,
   chain: Chain,
+  is_probe: Bool = false,  // Whether the chain's first stage is an experiment.
 }
 
 // The card sends the whole burst on each try, and stops when the home answers with a bitmap. So

@@ -1,7 +1,8 @@
 // The driver's state for one neighbor. It builds each burst, and learns from the card's report.
 import ./burst { BadReport, Burst, Report }
 import ./learner { Estimate, Learner }
-import ./rates { FrameSize, Rate, max_frames }
+import ./prober { Percent, Prober, probe_frames }
+import ./rates { Chain, FrameSize, Rate, Stage, max_frames }
 import ./window { Frames, Window, WindowSize }
 
 // In microseconds. Below 16 ms, a largest frame couldn't have its five tries at the slowest speed.
@@ -10,6 +11,7 @@ pub type TimeLimit = u32 where it >= 16_000
 pub data Settings {
   window: WindowSize = 64,            // As the home's receiver announced it.
   time_limit_us: TimeLimit = 50_000,  // For one burst, including all of its retries.
+  probe_percent: Percent = 5,         // The share of this home's airtime that probes may take.
 }
 
 pub data Totals {
@@ -26,11 +28,12 @@ pub type Home {
   pub readonly in_flight: Burst? = none,
   window: Window,
   learner: Learner = Learner(),
+  prober: Prober,
   sent_end: Size = 0,  // Every frame before this one has been in a burst, and no other has.
 }
 
 pub fn Home.new(settings: Settings = Settings {}) -> Home {
-  Home { settings, window: Window(settings.window) }
+  Home { settings, window: Window(settings.window), prober: Prober(settings.probe_percent) }
 }
 
 // Queues a frame and returns its number, or returns none if the receiver's window has no room. The
@@ -47,16 +50,22 @@ pub fn Home.best_rate(self) -> Rate { @learner.best() }
 
 pub fn Home.estimate(self, rate: Rate) -> Estimate { @learner.estimate(rate) }
 
+pub fn Home.probes(self) -> Size { @prober.probes }
+
+// The airtime of the tries at probed speeds. A probe counts from the moment that it's started.
+pub fn Home.probe_airtime_ns(self) -> Size { @prober.spent_ns }
+
 // Builds the next burst for the card. Returns none if nothing is queued or a burst is in flight.
 pub fn Home.start_burst(edit self) -> Burst? {
   if @in_flight is not none or @window.is_empty() { return none }
 
-  // A home that has gone quiet gets one frame at a time, so that it wastes little of the others'
-  // air.
-  max_count = if @totals.unanswered_run > 0 { 1 } else { max_frames }
   chain = @learner.chain()
-  chosen = @window.select(max_count, chain.capacity(Int(@settings.time_limit_us) * 1000))
-  burst = Burst { id: @totals.bursts, frames: chosen.frames, bytes: chosen.bytes, chain }
+  burst = if @totals.unanswered_run > 0 {
+    // A home that has gone quiet gets one frame at a time, to waste little of the others' air.
+    @fitted(chain, 1)
+  } else {
+    @paid_probe(chain) else @fitted(chain, max_frames)
+  }
 
   // A burst takes the oldest frames, so its new ones are all those from sent_end to its last.
   sent_end = max(@sent_end, burst.frames.first + burst.frames.bits.bit_width())
@@ -66,14 +75,31 @@ pub fn Home.start_burst(edit self) -> Burst? {
   burst
 }
 
+// The longest burst of up to max_count frames that keeps to the time limit with this chain.
+fn Home.fitted(self, chain: Chain, max_count: Int) -> Burst {
+  chosen = @window.select(max_count, chain.capacity(Int(@settings.time_limit_us) * 1000))
+  Burst { id: @totals.bursts, frames: chosen.frames, bytes: chosen.bytes, chain }
+}
+
+// A probe gets a single try, so its cost is known in advance. Then it falls back on the usual
+// chain.
+fn Home.paid_probe(edit self, usual: Chain) -> Burst? {
+  rate = try @prober.candidate(@learner, usual.stages[0].rate)
+  chain = Chain(Stage { rate, tries: 1 }, usual.stages[0], usual.stages[1])
+  burst = Burst { ..@fitted(chain, probe_frames), is_probe: true }
+  if @prober.pay(rate, rate.airtime_ns(burst.bytes)) { burst } else { none }
+}
+
 // Takes the card's report on the burst in flight, and returns the frames that it's the first to
 // acknowledge. A report that's refused changes nothing, so the burst is then still in flight.
 pub fn Home.finish_burst(edit self, report: Report) -> Frames fails BadReport {
   burst = @in_flight else fail BadReport.not_in_flight
   if report_fault(burst, report, @sent_end) is some(fault) { fail fault }
 
+  airtime_ns = burst.airtime_ns(report)
   @totals.bursts += 1
-  @totals.airtime_ns += burst.airtime_ns(report)
+  @totals.airtime_ns += airtime_ns
+  @prober.earn(airtime_ns)
   learn(edit @learner, burst, report, @totals.airtime_ns)
   if report.arrived != 0 {
     @totals.unanswered_run = 0

@@ -103,3 +103,37 @@ test "a burst that never went out judges no speed, and is offered again" {
   late = Report { burst_id: first.id, attempts: [1, 0, 0, 0], arrived: 1 }
   expect home.finish_burst(late) fails :not_in_flight
 }
+
+// Runs clean bursts until the home starts a probe, and returns that.
+fn Home.first_probe(edit self, size: FrameSize) -> Burst? {
+  for _ in 0..100 {
+    @fill(size)
+    burst = @started()
+    if burst.is_probe { return burst }
+    _ = @report([1, 0, 0, 0], burst.frames.bits)
+  }
+
+  none
+}
+
+test "a probe is a short burst with one try at a new speed, and a success is put to use" {
+  var home = Home()
+  probe = home.first_probe(1500) else panic("a busy home probes")
+  expect probe.frames.count() == 4
+  expect probe.chain.stages[0] == Stage { rate: :mcs1, tries: 1 }
+
+  // At 5%, its 4.09 ms have to be earned by 81.9 ms, which takes nine bursts of 9.78 ms.
+  expect home.probe_airtime_ns() == 4_094_560 and home.totals.bursts == 9
+  _ = home.report([1, 0, 0, 0], 0b1111)
+  expect home.best_rate() == :mcs1
+}
+
+test "a share of 0 turns probing off" {
+  var home = Home(Settings { probe_percent: 0 })
+  expect home.first_probe(1500) is none
+}
+
+test "the largest frame fits a probe under the shortest limit" {
+  var home = Home(Settings { time_limit_us: 16_000 })
+  expect home.first_probe(2304)?.frames.count() == 1
+}
