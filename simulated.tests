@@ -1,0 +1,33 @@
+import ./ratepicker { Driver, Home }
+
+fn burst_of(frames: Int) -> Burst {
+  var home = Home()
+  for _ in 0..frames { _ = home.enqueue(100) }
+  home.start_burst() else panic("there's a frame to send")
+}
+
+test "the card catches a resend of an acknowledged frame" {
+  var driver = Driver(), card = SimulatedCard(1)
+  id = driver.add_home()
+  card.connect(id, Link { snr_db: 60.0, answer_loss: 0.0 })
+  expect card.transmit(id, burst_of(3))
+    == Report { burst_id: 0, attempts: [1, 0, 0, 0], arrived: 7 }
+  expect card.neighbors.get(id)?.breach(burst_of(1)) == :resent_after_acknowledgment
+}
+
+test "the card catches a frame beyond the window" {
+  var driver = Driver(), card = SimulatedCard(1)
+  id = driver.add_home()
+  card.connect(id, Link { snr_db: 60.0 }, window: 2)
+  expect card.neighbors.get(id)?.breach(burst_of(2)) is none
+  expect card.neighbors.get(id)?.breach(burst_of(3)) == :beyond_window
+}
+
+test "when every answer is lost, the frames arrive but the card uses up the chain" {
+  var driver = Driver(), card = SimulatedCard(1)
+  id = driver.add_home()
+  card.connect(id, Link { snr_db: 60.0, answer_loss: 1.0 })
+  expect card.transmit(id, burst_of(3))
+    == Report { burst_id: 0, attempts: [2, 1, 1, 1], arrived: 0 }
+  expect card.received(id) == 3
+}

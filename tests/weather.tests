@@ -1,0 +1,104 @@
+// The driver against the simulated card, as a user of the package would run them.
+import ratepicker { Card, Driver, FrameSize, HomeId, Percent, Rate, Settings, WindowSize }
+import ratepicker/simulated { Link, SimulatedCard }
+
+type Rig { driver: Driver, card: SimulatedCard, home: HomeId }
+
+fn Rig.new(seed: Int, snr_db: F64, settings: Settings = Settings {}) -> Rig {
+  var driver = Driver(), card = SimulatedCard(seed)
+  home = driver.add_home(settings)
+  card.connect(home, Link { snr_db }, settings.window)
+  Rig { driver, card, home }
+}
+
+// Serves one burst, and returns how many frames it delivered.
+fn Rig.serve(edit self) -> Int {
+  turn = with Card = edit @card { @driver.serve_next() }
+  turn.map(served => served.delivered.count()) else 0
+}
+
+// Keeps the queue full for some milliseconds of airtime, and returns the Mbit/s that were
+// delivered.
+fn Rig.run(edit self, snr_db: F64, ms: Int) -> F64 {
+  @card.set_link(@home, Link { snr_db })
+  start = @card.elapsed_ns
+  var frames = 0
+  while @card.elapsed_ns < start + ms * 1_000_000 {
+    while @driver.enqueue(@home, 1500) is not none {}
+    frames += @serve()
+  }
+
+  F64(frames * 1500 * 8) * 1000.0 / F64(@card.elapsed_ns - start)
+}
+
+// What the best single speed would deliver to a driver that knew the link, and had no overhead.
+fn ideal(snr_db: F64) -> F64 {
+  var best = 0.0
+  for rate in Rate.all {
+    best = max(best, Link { snr_db }.chance(rate, 1540) * F64(rate.kbps) / 1000.0)
+  }
+
+  best
+}
+
+test "on a steady link it delivers over 70% of the ideal" {
+  snr_db = F64(each(4..=28))
+  var rig = Rig(each(1, 2), snr_db)
+  _ = rig.run(snr_db, 2000)
+  expect rig.run(snr_db, 5000) > 0.7 * ideal(snr_db)
+}
+
+test "within two seconds it follows a cloudburst down, and the clear sky back up" {
+  var rig = Rig(each(0..10), 28.0)
+  for snr_db in [28.0, 8.0, 28.0, 15.0] {
+    _ = rig.run(snr_db, 2000)
+    expect rig.run(snr_db, 1000) > 0.7 * ideal(snr_db)
+  }
+}
+
+test "it loses no frame to an outage, and recovers afterward" {
+  var rig = Rig(each(0..10), 28.0)
+  _ = rig.run(28.0, 2000)
+  expect rig.run(-20.0, 5000) == 0.0
+  expect rig.driver.home(rig.home).best_rate() == :mcs0
+  _ = rig.run(28.0, 2000)
+  expect rig.run(28.0, 1000) > 0.7 * ideal(28.0)
+
+  home = rig.driver.home(rig.home)
+  expect home.missing().first <= rig.card.received(rig.home)
+}
+
+data Spell { snr_db: u8, answer_loss: u8, size: FrameSize, frames_a_turn: u8, turns: u8 }
+
+test "in any weather, the limits hold and every frame gets there" (
+  seed: u8,
+  window: WindowSize,
+  extra_us: u16,
+  probe_percent: Percent,
+  spells: List<Spell>,
+) {
+  time_limit_us = 16_000 + 4 * u32(extra_us)
+  var rig = Rig(seed, 0.0, Settings { window, time_limit_us, probe_percent })
+  var queued = 0, delivered = 0
+  for spell in spells {
+    link = Link { snr_db: F64(spell.snr_db % 32), answer_loss: F64(spell.answer_loss) / 255.0 }
+    rig.card.set_link(rig.home, link)
+    for _ in 0..spell.turns {
+      for _ in 0..spell.frames_a_turn {
+        if rig.driver.enqueue(rig.home, spell.size) is none { break }
+        queued += 1
+      }
+
+      before = rig.card.elapsed_ns
+      delivered += rig.serve()
+      expect rig.card.elapsed_ns - before <= Int(time_limit_us) * 1000
+      home = rig.driver.home(rig.home)
+      expect home.probe_airtime_ns() * 100 <= home.totals.airtime_ns * probe_percent
+      expect rig.card.elapsed_ns <= home.totals.airtime_ns <= rig.card.elapsed_ns * 101 / 100
+    }
+  }
+
+  rig.card.set_link(rig.home, Link { snr_db: 60.0, answer_loss: 0.0 })
+  for _ in 0..64 { delivered += rig.serve() }
+  expect delivered == queued and rig.card.received(rig.home) == queued
+}
