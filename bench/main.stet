@@ -1,0 +1,52 @@
+// Times the driver alone, against a card that does next to no work. The cost of a frame should
+// stay the same as the run gets longer, and nearly the same as homes are added.
+import ratepicker { Burst, Card, Driver, HomeId, Report }
+
+// Answers each first try, and loses about one frame in eight.
+type QuickCard { noise: u64 = 1 }
+
+QuickCard is Card {
+  fn transmit(edit self, _home: HomeId, burst: Burst) -> Report {
+    @noise = @noise *% 6364136223846793005 +% 1442695040888963407
+    lost = @noise.rotate_left(17) & @noise.rotate_left(32) & @noise.rotate_left(49)
+    Report { burst_id: burst.id, attempts: [1, 0, 0, 0], arrived: burst.frames.bits & ~lost }
+  }
+}
+
+// Each home starts with `depth` frames, and gets a new one for each that's delivered.
+fn measure(homes: Int, depth: Int, frames: Int) {
+  var driver = Driver(), card = QuickCard {}, delivered = 0, bursts = 0
+  for _ in 0..homes {
+    id = driver.add_home()
+    for _ in 0..depth { _ = driver.enqueue(id, 1500) }
+  }
+
+  start = Clock.monotonic()
+  with Card = edit card {
+    while delivered < frames {
+      turn = driver.serve_next() else panic("every home has frames queued")
+      delivered += turn.delivered.count()
+      bursts += 1
+      for _ in 0..min(
+        depth - driver.home(turn.home).missing().count(),
+        driver.home(turn.home).room(),
+      ) {
+        _ = driver.enqueue(turn.home, 1500)
+      }
+    }
+  }
+
+  ns = (Clock.monotonic() - start).float_seconds() * 1e9
+  Console.print(
+    "{homes} homes, queues of {depth}, {frames.with_commas()} frames: "
+      + "{(ns / F64(delivered)).to_fixed(1)} ns a frame, {(ns / F64(bursts)).to_fixed(0)} ns a burst"
+  )
+}
+
+fn main() {
+  measure(1, 64, 1_000_000)
+  measure(1, 64, 100_000_000)
+  measure(100, 64, 100_000_000)
+  measure(10_000, 64, 100_000_000)
+  measure(100, 1, 10_000_000)
+}
