@@ -46,7 +46,11 @@ pub port Card {
 
 // The homes that have frames to send are in a line, which is linked through their slots. So a turn
 // costs the same however many homes are idle.
-type Slot { home: Home, is_in_line: Bool = false, behind: HomeId? = none }
+type Slot { home: Home, is_in_line: Bool = false, behind: HomeId? = none, turns_to_skip: Size = 0 }
+
+// An unanswered burst uses up its whole chain, so a home that's out of reach would take more of the
+// air than one that works. It sits out a turn for each such burst in a row, up to this many.
+const max_skipped_turns = 32
 
 pub type Driver { slots: List<Slot> = [], front: HomeId? = none, back: HomeId? = none }
 
@@ -75,6 +79,7 @@ pub fn Driver.home(self, id: HomeId) -> read Home { @slots[id].home }
 // Starts a home afresh from frame 0, as when its radio has rejoined with an empty window. Returns
 // the frames that this drops.
 pub fn Driver.reset_home(edit self, id: HomeId, settings: Settings) -> Frames {
+  @slots[id].turns_to_skip = 0
   replace(edit @slots[id].home, Home(settings)).missing()
 }
 
@@ -85,10 +90,16 @@ pub fn Driver.enqueue(edit self, id: HomeId, size: FrameSize) -> Size? {
   number
 }
 
-// Sends one burst to the home that has waited longest, or returns none if nothing is queued. If the
+// Sends one burst to the next home in the line, or returns none if nothing is queued. If the
 // card's report can't be true it's ignored, and the burst's frames wait for the home's next turn.
 pub fn Driver.serve_next(edit self) -> Turn? fails CardFault uses Card {
   while @leave_line() is some(id) {
+    if @slots[id].turns_to_skip > 0 {
+      @slots[id].turns_to_skip -= 1
+      @join_line(id)
+      continue
+    }
+
     // A home that was reset keeps its place in the line, and may have nothing to send.
     burst = @slots[id].home.start_burst() else continue
     report = Card.transmit(id, burst)
@@ -98,6 +109,7 @@ pub fn Driver.serve_next(edit self) -> Turn? fails CardFault uses Card {
       fail CardFault { home: id, reason }
     }
 
+    @slots[id].turns_to_skip = min(@slots[id].home.totals.unanswered_run, max_skipped_turns)
     if @slots[id].home.missing().count() > 0 { @join_line(id) }
     return Turn { home: id, delivered }
   }

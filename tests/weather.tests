@@ -68,6 +68,15 @@ test "it loses no frame to an outage, and recovers afterward" {
   expect home.missing().first <= rig.card.received(rig.home)
 }
 
+test "a home that's out of reach leaves most of the air to one that works" {
+  var rig = Rig(each(0..5), 28.0)
+  dead = rig.driver.add_home()
+  rig.card.connect(dead, Link { snr_db: -20.0 })
+  while rig.driver.enqueue(dead, 1500) is not none {}
+  _ = rig.run(28.0, 3000)
+  expect rig.run(28.0, 3000) > 0.7 * ideal(28.0)
+}
+
 data Spell { snr_db: u8, answer_loss: u8, size: FrameSize, frames_a_turn: u8, turns: u8 }
 
 test "in any weather, the limits hold and every frame gets there" (
