@@ -44,6 +44,10 @@ pub type Window {
   waiting: u64 = 0,  // Bit i is set if frame start + i is queued and isn't acknowledged.
   sizes: [FrameSize; max_frames] = [1; max_frames],  // Indexed by a frame's number, modulo 64.
 } where start <= end <= start + size
+  claim if @waiting == 0 { @start == @end } else { has_bit(@waiting, 0) }
+  claim every at in 0..64 {
+    if has_bit(@waiting, at) { @start + at < @end }
+  }
 
 Window is Equal
 
@@ -59,6 +63,12 @@ pub fn Window.room(self) -> Int { @start + @size - @end }
 
 // Queues a frame and returns its number, or returns none if the window is full.
 pub fn Window.push(edit self, size: FrameSize) -> Size? {
+  claim if old @end < old @start + @size { result == old @end } else { result is none }
+  claim @end == old @end + Int(result is not none) and @start == old @start and @size == old @size
+  claim every number: Int {
+    @missing().has(number) == ((old self).missing().has(number) or result == number)
+  }
+
   if @room() == 0 { return none }
   number = @end
   @sizes[number % max_frames] = size
@@ -70,8 +80,15 @@ pub fn Window.push(edit self, size: FrameSize) -> Size? {
 // Chooses the oldest missing frames, for as long as they keep within both limits. It never skips a
 // frame to fit a later one, since the oldest is the one that holds the window back.
 pub fn Window.select(self, max_count: Int, max_bytes: Int) -> Selection {
+  claim result.frames.first == @start and (result.frames.bits & ~@waiting) == 0
+  claim result.bytes <= max(max_bytes, 0)
+  claim if @waiting != 0 and max_count > 0 and max_bytes >= 2304 + 40 { result.frames.has(@start) }
+
   var left = @waiting, bytes = 0
-  for _ in 0..min(max_count, max_frames) {
+  for taken in 0..min(max_count, max_frames) {
+    invariant bytes <= max(max_bytes, 0)
+    invariant if taken == 0 { left == @waiting and bytes == 0 } else { not has_bit(left, 0) }
+
     if left == 0 { break }
     longer = bytes + @sizes[(@start + left.trailing_zeros()) % max_frames] + framing_bytes
     if longer > max_bytes { break }
@@ -85,6 +102,17 @@ pub fn Window.select(self, max_count: Int, max_bytes: Int) -> Selection {
 // Marks frames as acknowledged, where bit i stands for frame start + i, and slides the window up to
 // the oldest that's still missing. Returns those that hadn't been acknowledged before.
 pub fn Window.acknowledge(edit self, arrived: u64) -> Frames {
+  spec reported = Frames { first: old @start, bits: arrived }
+
+  claim @end == old @end and @size == old @size
+  claim every number: Int {
+    @missing().has(number) == ((old self).missing().has(number) and not reported.has(number))
+  }
+
+  claim every number: Int {
+    result.has(number) == ((old self).missing().has(number) and reported.has(number))
+  }
+
   fresh = Frames { first: @start, bits: @waiting & arrived }
   left = @waiting & ~arrived
   if left == 0 {
