@@ -2,7 +2,7 @@
 import ./burst { BadReport, Burst, Report }
 import ./learner { Estimate, Learner }
 import ./prober { Percent, Prober, probe_frames }
-import ./rates { Chain, FrameSize, Rate, Stage, max_frames }
+import ./rates { Chain, FrameSize, Rate, Stage, any_frame_fits, capacity_is_exact, max_frames }
 import ./window { Frames, Window, WindowSize }
 
 // In microseconds. Below 16 ms, a largest frame couldn't have its five tries at the slowest speed.
@@ -31,6 +31,24 @@ pub type Home {
   prober: Prober,
   sent_end: Size = 0,  // Every frame before this one has been in a burst, and no other has.
 }
+  claim @window.size == @settings.window and @prober.share == @settings.probe_percent
+  claim if @in_flight is some(burst) {
+    burst.frames.first == @window.start and not @window.is_empty()
+  }
+
+  claim if @in_flight is some(burst) {
+    burst.frames.first + burst.frames.bits.bit_width() <= @sent_end
+  }
+
+  // An acknowledgment is for good.
+  claim every pub method {
+    every number: Int {
+      if (old self).is_acknowledged(number) { @is_acknowledged(number) }
+    }
+  }
+
+  // Probing keeps within its share at every moment, even with all that it has saved up.
+  claim @prober.spent_ns * 100 + @prober.credit <= @totals.airtime_ns * @settings.probe_percent
 
 pub fn Home.new(settings: Settings = Settings {}) -> Home {
   Home { settings, window: Window(settings.window), prober: Prober(settings.probe_percent) }
@@ -38,13 +56,24 @@ pub fn Home.new(settings: Settings = Settings {}) -> Home {
 
 // Queues a frame and returns its number, or returns none if the receiver's window has no room. The
 // caller keeps the payload until that number is acknowledged.
-pub fn Home.enqueue(edit self, size: FrameSize) -> Size? { @window.push(size) }
+pub fn Home.enqueue(edit self, size: FrameSize) -> Size? {
+  claim (result is none) == ((old self).room() == 0)
+  claim every number: Int {
+    @missing().has(number) == ((old self).missing().has(number) or result == number)
+  }
+
+  @window.push(size)
+}
 
 // How many more frames can be queued now.
 pub fn Home.room(self) -> Int { @window.room() }
 
 // The frames that are queued and aren't acknowledged, including any that are in flight.
 pub fn Home.missing(self) -> Frames { @window.missing() }
+
+pub fn Home.is_acknowledged(self, number: Int) -> Bool {
+  0 <= number < @window.end and not @missing().has(number)
+}
 
 pub fn Home.best_rate(self) -> Rate { @learner.best() }
 
@@ -57,6 +86,34 @@ pub fn Home.probe_airtime_ns(self) -> Size { @prober.spent_ns }
 
 // Builds the next burst for the card. Returns none if nothing is queued or a burst is in flight.
 pub fn Home.start_burst(edit self) -> Burst? {
+  claim (result is none) == (old @in_flight is not none or @missing().bits == 0)
+  claim @missing() == (old self).missing() and @learner == old @learner
+  claim if result is some(burst) { @in_flight == burst and burst.frames.has(@missing().first) }
+
+  // It sends only missing frames, and none of them is a whole window ahead of any other.
+  claim if result is some(burst) {
+    every number: Int {
+      if burst.frames.has(number) {
+        @missing().has(number) and not @is_acknowledged(number) and every hole: Int {
+          if @missing().has(hole) { number < hole + @settings.window }
+        }
+      }
+    }
+  }
+
+  claim if result is some(burst) {
+    burst.chain.worst_case_ns(burst.bytes) <= Int(@settings.time_limit_us) * 1000
+  }
+
+  // A probe is charged for all of its first stage, and every other burst uses the learned chain.
+  claim if result is some(burst) and burst.is_probe {
+    burst.chain.stages[0].tries == 1
+      and @probe_airtime_ns()
+        == (old self).probe_airtime_ns() + burst.chain.stages[0].rate.airtime_ns(burst.bytes)
+  }
+
+  claim if result is some(burst) and not burst.is_probe { burst.chain == @learner.chain() }
+
   if @in_flight is not none or @window.is_empty() { return none }
 
   chain = @learner.chain()
@@ -75,15 +132,40 @@ pub fn Home.start_burst(edit self) -> Burst? {
   burst
 }
 
+// The burst has the oldest missing frame and no frame that isn't missing, and it keeps to the
+// limit.
+spec fn Home.may_send(self, burst: Burst) -> Bool {
+  burst.frames.first == @window.start
+    and burst.frames.has(@window.start)
+    and (burst.frames.bits & ~@missing().bits) == 0
+    and burst.chain.worst_case_ns(burst.bytes) <= Int(@settings.time_limit_us) * 1000
+}
+
 // The longest burst of up to max_count frames that keeps to the time limit with this chain.
 fn Home.fitted(self, chain: Chain, max_count: Int) -> Burst {
-  chosen = @window.select(max_count, chain.capacity(Int(@settings.time_limit_us) * 1000))
+  proved require chain.tries() <= 5 and max_count > 0 and not @window.is_empty()
+  claim @may_send(result) and result.chain == chain and not result.is_probe
+
+  limit_ns = Int(@settings.time_limit_us) * 1000
+  chosen = @window.select(max_count, chain.capacity(limit_ns))
+  proof any_frame_fits(chain, limit_ns)
+  proof capacity_is_exact(chain, limit_ns, chosen.bytes)
   Burst { id: @totals.bursts, frames: chosen.frames, bytes: chosen.bytes, chain }
 }
 
 // A probe gets a single try, so its cost is known in advance. Then it falls back on the usual
 // chain.
 fn Home.paid_probe(edit self, usual: Chain) -> Burst? {
+  proved require usual.tries() <= 5 and not @window.is_empty()
+  claim identical(self, Home { ..old self, prober: @prober })
+  claim if result is some(burst) {
+    @may_send(burst)
+      and burst.is_probe
+      and burst.chain.stages[0].tries == 1
+      and @prober.spent_ns
+        == old @prober.spent_ns + burst.chain.stages[0].rate.airtime_ns(burst.bytes)
+  }
+
   rate = try @prober.candidate(@learner, usual.stages[0].rate)
   chain = Chain(Stage { rate, tries: 1 }, usual.stages[0], usual.stages[1])
   burst = Burst { ..@fitted(chain, probe_frames), is_probe: true }
@@ -93,7 +175,44 @@ fn Home.paid_probe(edit self, usual: Chain) -> Burst? {
 // Takes the card's report on the burst in flight, and returns the frames that it's the first to
 // acknowledge. A report that's refused changes nothing, so the burst is then still in flight.
 pub fn Home.finish_burst(edit self, report: Report) -> Frames fails BadReport {
+  spec before = old self
+  spec reported = Frames { first: before.missing().first, bits: report.arrived }
+
+  claim if fails { identical(self, before) } else { @in_flight is none }
+
+  // A report is accepted if it keeps to the burst's chain and frames.
+  claim if before.in_flight is some(burst)
+      and report.burst_id == burst.id
+      and (every index in 0..4 { report.attempts[index] <= burst.chain.stages[index].tries })
+      and report.attempts[0] > 0
+      and (report.arrived & ~burst.frames.bits) == 0 {
+    succeeds
+  }
+
+  // The frames that leave the queue are just those in the bitmap, and the caller is told of each.
+  claim if succeeds {
+    every number: Int {
+      @missing().has(number) == (before.missing().has(number) and not reported.has(number))
+        and result.has(number) == (before.missing().has(number) and reported.has(number))
+    }
+  }
+
+  // A speed that wasn't tried is neither credited nor blamed.
+  claim if before.in_flight is some(burst) {
+    every rate: Rate {
+      if not was_tried_at(rate, burst, report) { @estimate(rate) == before.estimate(rate) }
+    }
+  }
+
+  claim if succeeds and before.in_flight is some(burst) {
+    @totals.airtime_ns == before.totals.airtime_ns + burst.airtime_ns(report)
+  }
+
   burst = @in_flight else fail BadReport.not_in_flight
+  prove if (report.arrived & ~burst.frames.bits) == 0 {
+    report.arrived.bit_width() <= burst.frames.bits.bit_width()
+  } by bits
+
   if report_fault(burst, report, @sent_end) is some(fault) { fail fault }
 
   airtime_ns = burst.airtime_ns(report)
@@ -116,6 +235,8 @@ pub fn Home.finish_burst(edit self, report: Report) -> Frames fails BadReport {
 // Gives up on the burst in flight, as when the card hangs or its report is refused. Its frames stay
 // queued, and no speed is judged.
 pub fn Home.cancel_burst(edit self) {
+  claim @in_flight is none and @missing() == (old self).missing() and @learner == old @learner
+
   if @in_flight is none { return }
   @totals.bursts += 1
   @in_flight = none
@@ -123,7 +244,19 @@ pub fn Home.cancel_burst(edit self) {
 
 fn was_tried(report: Report) -> Bool { report.attempts != [0; 4] }
 
+spec fn was_tried_at(rate: Rate, burst: Burst, report: Report) -> Bool {
+  any index in 0..4 {
+    burst.chain.stages[index].rate == rate and report.attempts[index] > 0
+  }
+}
+
 fn report_fault(burst: Burst, report: Report, sent_end: Size) -> BadReport? {
+  claim (result is none)
+    == (report.burst_id == burst.id
+      and (every index in 0..4 { report.attempts[index] <= burst.chain.stages[index].tries })
+      and (report.arrived == 0
+        or (was_tried(report) and burst.frames.first + report.arrived.bit_width() <= sent_end)))
+
   if report.burst_id != burst.id { return :not_in_flight }
   for index, stage in burst.chain.stages {
     if report.attempts[index] > stage.tries { return :too_many_attempts }
@@ -136,9 +269,21 @@ fn report_fault(burst: Burst, report: Report, sent_end: Size) -> BadReport? {
 
 // Each try is blamed for the whole burst, except that the last is credited with what arrived.
 fn learn(edit learner: Learner, burst: Burst, report: Report, now_ns: Size) {
+  claim every rate: Rate {
+    if not was_tried_at(rate, burst, report) {
+      learner.estimate(rate) == (old learner).estimate(rate)
+    }
+  }
+
   last = report.attempts.find_last_where(attempts => attempts > 0) else return
   count = burst.frames.count()
   for index, stage in burst.chain.stages {
+    invariant every rate: Rate {
+      if not was_tried_at(rate, burst, report) {
+        learner.estimate(rate) == (old learner).estimate(rate)
+      }
+    }
+
     attempts = Int(report.attempts[index])
     if attempts == 0 { continue }
     arrived = if index == last { burst.arrivals(report) } else { 0 }

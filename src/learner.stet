@@ -79,6 +79,8 @@ fn Learner.best_among(self, is_allowed: fn(Rate) -> Bool) -> Rate {
 // The best speed, the best one that's slower, and a reliable one that's slower still. A try that
 // goes unanswered suggests a fade, so the chain never falls back to a faster speed.
 pub fn Learner.chain(self) -> Chain {
+  claim result.stages[0].tries == 2 and result.stages[1].tries == 1 and result.stages[2].tries == 1
+
   best = @best()
   second = @best_among(rate => Int(rate) < Int(best))
   safe = @best_among(rate => Int(rate) < Int(second) and @estimate(rate).success >= reliable)

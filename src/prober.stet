@@ -19,7 +19,7 @@ pub type Prober {
   pub readonly share: Percent,
   pub readonly probes: Size = 0,
   pub readonly spent_ns: Size = 0,
-  credit: Credit = 0,
+  pub readonly credit: Credit = 0,
   next_index: RateIndex = 0,  // Where the search for a speed to probe starts.
 }
 

@@ -52,6 +52,10 @@ pub fn Chain.new(first: Stage, second: Stage, third: Stage) -> Chain {
   Chain { stages: [first, second, third, Stage { rate: most_robust, tries: 1 }] }
 }
 
+pub spec fn Chain.tries(self) -> Int {
+  Int(@stages[0].tries) + @stages[1].tries + @stages[2].tries + @stages[3].tries
+}
+
 // How long a burst holds the air if it needs every try.
 pub fn Chain.worst_case_ns(self, bytes: BurstBytes) -> Int {
   var total = 0
@@ -68,6 +72,11 @@ pub fn Chain.capacity(self, limit_ns: Size) -> Int {
   }
 
   (limit_ns - tries * try_overhead_ns).floor_div(ns_per_byte)
+}
+
+pub proof fn any_frame_fits(chain: Chain, limit_ns: Size) {
+  require chain.tries() <= 5, limit_ns >= 16_000_000
+  claim chain.capacity(limit_ns) >= max_frame_size + framing_bytes
 }
 
 pub proof fn capacity_is_exact(chain: Chain, limit_ns: Size, bytes: BurstBytes) {
