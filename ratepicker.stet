@@ -30,6 +30,7 @@ pub type Estimate = learner.Estimate
 pub type Burst = bursts.Burst
 pub type Report = bursts.Report
 pub type BadReport = bursts.BadReport
+pub type Airtime = rates.Airtime
 pub type Rate = rates.Rate
 pub type Stage = rates.Stage
 pub type Chain = rates.Chain

@@ -7,7 +7,7 @@
 pub module
 
 import random
-import ./ratepicker { Burst, Card, HomeId, Rate, Report, WindowSize }
+import ./ratepicker { Airtime, Burst, Card, HomeId, Rate, Report, WindowSize }
 
 // The signal-to-noise ratio at which half of all full-sized frames arrive.
 table threshold_db(rate: Rate) -> F64 {
@@ -94,7 +94,7 @@ fn Neighbor.try_once(edit self, burst: Burst, rate: Rate, edit rng: random.Rng) 
 pub type SimulatedCard {
   rng: random.Rng,
   neighbors: Map<HomeId, Neighbor> = Map(),
-  pub readonly elapsed_ns: Size = 0,  // The airtime of every try so far.
+  pub readonly elapsed_ns: Airtime = 0,  // The airtime of every try so far.
 }
 
 pub fn SimulatedCard.new(seed: Int) -> SimulatedCard { SimulatedCard { rng: random.new(seed) } }

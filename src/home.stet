@@ -2,7 +2,9 @@
 import ./burst { BadReport, Burst, Report }
 import ./learner { Estimate, Learner }
 import ./prober { Percent, Prober, probe_frames }
-import ./rates { Chain, FrameSize, Rate, Stage, any_frame_fits, capacity_is_exact, max_frames }
+import ./rates {
+  Airtime, Chain, FrameSize, Rate, Stage, any_frame_fits, capacity_is_exact, max_frames,
+}
 import ./window { Frames, Window, WindowSize }
 
 // In microseconds. Below 16 ms, a largest frame couldn't have its five tries at the slowest speed.
@@ -19,7 +21,7 @@ pub data Totals {
   delivered: Size = 0,       // Frames that were acknowledged.
   resent: Size = 0,          // The times that a frame was put in a burst after its first.
   unanswered_run: Size = 0,  // The bursts that have gone unanswered since the last answer.
-  airtime_ns: Size = 0,
+  airtime_ns: Airtime = 0,
 }
 
 pub type Home {
@@ -82,7 +84,7 @@ pub fn Home.estimate(self, rate: Rate) -> Estimate { @learner.estimate(rate) }
 pub fn Home.probes(self) -> Size { @prober.probes }
 
 // The airtime of the tries at probed speeds. A probe counts from the moment that it's started.
-pub fn Home.probe_airtime_ns(self) -> Size { @prober.spent_ns }
+pub fn Home.probe_airtime_ns(self) -> Airtime { @prober.spent_ns }
 
 // Builds the next burst for the card. Returns none if nothing is queued or a burst is in flight.
 pub fn Home.start_burst(edit self) -> Burst? {
@@ -268,7 +270,7 @@ fn report_fault(burst: Burst, report: Report, sent_end: Size) -> BadReport? {
 }
 
 // Each try is blamed for the whole burst, except that the last is credited with what arrived.
-fn learn(edit learner: Learner, burst: Burst, report: Report, now_ns: Size) {
+fn learn(edit learner: Learner, burst: Burst, report: Report, now_ns: Airtime) {
   claim every rate: Rate {
     if not was_tried_at(rate, burst, report) {
       learner.estimate(rate) == (old learner).estimate(rate)

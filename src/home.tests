@@ -137,3 +137,9 @@ test "the largest frame fits a probe under the shortest limit" {
   var home = Home(Settings { time_limit_us: 16_000 })
   expect home.first_probe(2304)?.frames.count() == 1
 }
+
+test "a home keeps working after a century on the air" {
+  var home = clear_sky()
+  home.totals.airtime_ns = 100 * 365 * 86_400 * 1_000_000_000
+  expect home.first_probe(1500) is not none
+}

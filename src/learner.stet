@@ -1,5 +1,5 @@
 // Learns how well each speed works for one home, and ranks the speeds.
-import ./rates { Chain, Rate, Stage, max_frames, most_robust, rate_count }
+import ./rates { Airtime, Chain, Rate, Stage, max_frames, most_robust, rate_count }
 
 // A probability in fixed point, so that a driver needs no floating-point unit.
 pub const certain = 1 << 16
@@ -26,7 +26,7 @@ pub type Estimate {
   pub readonly arrived: Size = 0,
   pub readonly success: Chance = 0,  // The moving average. It's 0 until the speed has been tried.
   weight: Weight = 0,
-  tried_at_ns: Size = 0,
+  tried_at_ns: Airtime = 0,
 }
 
 Estimate is Equal
@@ -34,7 +34,7 @@ Estimate is Equal
 pub fn Estimate.success_percent(self) -> Int { (Int(@success) * 100 + certain / 2) / certain }
 
 // The average weighs each frame alike, whether it came in a long burst or a short one.
-fn Estimate.record(edit self, sent: Trials, arrived: Size, now_ns: Size) {
+fn Estimate.record(edit self, sent: Trials, arrived: Size, now_ns: Airtime) {
   require arrived <= sent, now_ns >= @tried_at_ns
 
   half_lives = (now_ns - @tried_at_ns) / half_life_ns
@@ -55,7 +55,7 @@ pub fn Learner.new() -> Learner { Learner {} }
 pub fn Learner.estimate(self, rate: Rate) -> Estimate { @estimates[Int(rate)] }
 
 // The clock is the home's own airtime, so it stands still while the home is idle.
-pub fn Learner.record(edit self, rate: Rate, sent: Trials, arrived: Size, now_ns: Size) {
+pub fn Learner.record(edit self, rate: Rate, sent: Trials, arrived: Size, now_ns: Airtime) {
   @estimates[Int(rate)].record(sent, arrived, now_ns)
 }
 

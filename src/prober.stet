@@ -1,6 +1,6 @@
 // Decides which speed to probe, and keeps the airtime that probes take within their share.
 import ./learner { Learner, certain }
-import ./rates { Rate, framing_bytes, max_frame_size, most_robust, rate_count }
+import ./rates { Airtime, Rate, framing_bytes, max_frame_size, most_robust, rate_count }
 
 pub type Percent = u8 where it <= 100
 
@@ -18,7 +18,7 @@ type RateIndex = u8 where it < rate_count
 pub type Prober {
   pub readonly share: Percent,
   pub readonly probes: Size = 0,
-  pub readonly spent_ns: Size = 0,
+  pub readonly spent_ns: Airtime = 0,
   pub readonly credit: Credit = 0,
   next_index: RateIndex = 0,  // Where the search for a speed to probe starts.
 }

@@ -33,6 +33,9 @@ pub type FrameSize = u16 where 1 <= it <= max_frame_size
 // The length of a burst on the air, including its framing.
 pub type BurstBytes = Int where 0 <= it <= max_frames * (max_frame_size + framing_bytes)
 
+// A running total of airtime, in nanoseconds. It lasts 292 years, where a Size would last two.
+pub type Airtime = Int where it >= 0
+
 // How long one try holds the air.
 pub fn Rate.airtime_ns(self, bytes: BurstBytes) -> Int { try_overhead_ns + bytes * @ns_per_byte }
 
