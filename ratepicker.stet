@@ -86,6 +86,8 @@ pub fn Driver.reset_home(edit self, id: HomeId, settings: Settings) -> Frames {
 
 // Queues a frame and returns its number, or returns none if the home's window has no room.
 pub fn Driver.enqueue(edit self, id: HomeId, size: FrameSize) -> Size? {
+  claim never allocates
+
   number = try @slots[id].home.enqueue(size)
   @join_line(id)
   number
@@ -94,6 +96,13 @@ pub fn Driver.enqueue(edit self, id: HomeId, size: FrameSize) -> Size? {
 // Sends one burst to the next home in the line, or returns none if nothing is queued. If the
 // card's report can't be true it's ignored, and the burst's frames wait for the home's next turn.
 pub fn Driver.serve_next(edit self) -> Turn? fails CardFault uses Card {
+  // The card gets only what a Home has built, so a Home's rules hold for all that goes on the air.
+  claim before Card.transmit(_, sent) {
+    last Home.start_burst returned some(built) and sent == built
+  }
+
+  claim Card.transmit.calls.size <= 1
+
   while @leave_line() is some(id) {
     if @slots[id].turns_to_skip > 0 {
       @slots[id].turns_to_skip -= 1

@@ -1,4 +1,5 @@
 // The driver's state for one neighbor. It builds each burst, and learns from the card's report.
+import cost
 import ./burst { BadReport, Burst, Report }
 import ./learner { Estimate, Learner }
 import ./prober { Percent, Prober, probe_frames }
@@ -59,6 +60,8 @@ pub fn Home.new(settings: Settings = Settings {}) -> Home {
 // Queues a frame and returns its number, or returns none if the receiver's window has no room. The
 // caller keeps the payload until that number is acknowledged.
 pub fn Home.enqueue(edit self, size: FrameSize) -> Size? {
+  claim never allocates
+  claim cost.steps() <= 1
   claim (result is none) == ((old self).room() == 0)
   claim every number: Int {
     @missing().has(number) == ((old self).missing().has(number) or result == number)
@@ -88,6 +91,8 @@ pub fn Home.probe_airtime_ns(self) -> Airtime { @prober.spent_ns }
 
 // Builds the next burst for the card. Returns none if nothing is queued or a burst is in flight.
 pub fn Home.start_burst(edit self) -> Burst? {
+  claim never allocates
+  claim cost.steps() <= 300
   claim (result is none) == (old @in_flight is not none or @missing().bits == 0)
   claim @missing() == (old self).missing() and @learner == old @learner
   claim if result is some(burst) { @in_flight == burst and burst.frames.has(@missing().first) }
@@ -180,6 +185,8 @@ pub fn Home.finish_burst(edit self, report: Report) -> Frames fails BadReport {
   spec before = old self
   spec reported = Frames { first: before.missing().first, bits: report.arrived }
 
+  claim never allocates
+  claim cost.steps() <= 50
   claim if fails { identical(self, before) } else { @in_flight is none }
 
   // A report is accepted if it keeps to the burst's chain and frames.
