@@ -1,0 +1,121 @@
+// A Home against plain bookkeeping that's written from the spec, with a card that says anything.
+import ratepicker { Burst, FrameSize, Home, Percent, Rate, Report, Settings, WindowSize }
+
+data Frame { number: Int, size: Int, was_sent: Bool = false, is_acknowledged: Bool = false }
+
+type Books {
+  frames: List<Frame> = [],
+  sent: [Int; 8] = [0; 8],
+  arrived: [Int; 8] = [0; 8],
+  resent: Int = 0,
+  airtime_ns: Int = 0,
+  probe_ns: Int = 0,
+  is_quiet: Bool = false,
+}
+
+fn Books.missing(self) -> List<Frame> { @frames.filter(frame => not frame.is_acknowledged) }
+
+fn try_ns(rate: Rate, frames: [Frame]) -> Int {
+  300_000 + frames.sum(frame => (frame.size + 40) * 8_000_000.ceil_div(rate.kbps))
+}
+
+fn worst_ns(burst: Burst, frames: [Frame]) -> Int {
+  burst.chain.stages.sum(stage => Int(stage.tries) * try_ns(stage.rate, frames))
+}
+
+// Checks that the burst is the longest run of the oldest missing frames that fits, and returns
+// those.
+fn Books.start(edit self, burst: Burst, settings: Settings) -> List<Frame> {
+  var frames =
+    copy @missing().first_items(if @is_quiet { 1 } else if burst.is_probe { 4 } else { 64 })
+  while worst_ns(burst, frames) > Int(settings.time_limit_us) * 1000 { _ = frames.pop() }
+  expect burst.frames.numbers().list() == frames.map(frame => frame.number)
+  expect burst.bytes == frames.sum(frame => frame.size + 40)
+  expect burst.chain.stages[3].rate == :mcs0
+
+  @resent += frames.count(frame => frame.was_sent)
+  for frame in frames { @frames[frame.number].was_sent = true }
+  if burst.is_probe { @probe_ns += try_ns(burst.chain.stages[0].rate, frames) }
+  frames
+}
+
+// Replays the tries one at a time, and returns the frames that are newly acknowledged.
+fn Books.finish(edit self, frames: [Frame], tries: [Rate], arrived: [Int]) -> List<Int> {
+  for rate in tries {
+    @sent[Int(rate)] += frames.size
+    @airtime_ns += try_ns(rate, frames)
+  }
+
+  if tries.last() is some(rate) {
+    @arrived[Int(rate)] += frames.count(frame => arrived.has(frame.number))
+    @is_quiet = arrived.is_empty()
+  }
+
+  fresh = arrived.filter(number => not @frames[number].is_acknowledged)
+  for number in fresh { @frames[number].is_acknowledged = true }
+  fresh
+}
+
+// The card makes some of the chain's tries, and reports whichever frames the noise doesn't hide. A
+// wild one may also report frames that were never sent.
+data Round { size: FrameSize, new_frames: u8, tries: u8, noise: u64, is_wild: Bool }
+
+test "a home agrees with plain bookkeeping" (
+  window: WindowSize,
+  extra_us: u16,
+  probe_percent: Percent,
+  rounds: List<Round>,
+) {
+  settings = Settings { window, time_limit_us: 16_000 + 4 * u32(extra_us), probe_percent }
+  var home = Home(settings), books = Books {}
+
+  // Going through the rounds several times gives the home long enough to probe and change speed.
+  for round in rounds + rounds + rounds {
+    for _ in 0..round.new_frames % 80 {
+      number = books.frames.size
+      has_room = number < (books.missing().first()?.number else number) + window
+      expect home.enqueue(round.size) == if has_room { some(number) } else { none }
+      if not has_room { break }
+      books.frames.push(Frame { number, size: round.size })
+    }
+
+    burst = home.start_burst() else {
+      expect books.missing().is_empty()
+      continue
+    }
+
+    frames = books.start(burst, settings)
+    var report = Report { burst_id: burst.id, attempts: [0; 4], arrived: 0 }
+    var tries = List<Rate>(), arrived = List<Int>(), is_possible = true
+    for index, stage in burst.chain.stages {
+      while report.attempts[index] < stage.tries and tries.size < (Int(round.tries) + 1) % 6 {
+        report.attempts[index] += 1
+        tries.push(stage.rate)
+      }
+    }
+
+    for at in 0..64 {
+      number = frames[0].number + at
+      could_arrive = not tries.is_empty() and (books.frames.get(number)?.was_sent else false)
+      if ((round.noise >> at) & 1) == 0 and (could_arrive or round.is_wild) {
+        report.arrived |= u64(1) << at
+        arrived.push(number)
+        is_possible = is_possible and could_arrive
+      }
+    }
+
+    if is_possible {
+      expect home.finish_burst(report).numbers().list() == books.finish(frames, tries, arrived)
+    } else {
+      expect home.finish_burst(report) fails :arrived_without_being_sent
+      home.cancel_burst()
+    }
+
+    expect Rate.all.all(rate => home.estimate(rate).sent == books.sent[Int(rate)])
+    expect Rate.all.all(rate => home.estimate(rate).arrived == books.arrived[Int(rate)])
+    expect home.totals.delivered == books.frames.count(frame => frame.is_acknowledged)
+    expect home.totals.resent == books.resent and home.totals.airtime_ns == books.airtime_ns
+    expect home.probe_airtime_ns() == books.probe_ns
+    expect books.probe_ns * 100 <= books.airtime_ns * probe_percent
+  }
+}
