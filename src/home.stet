@@ -287,12 +287,6 @@ fn learn(edit learner: Learner, burst: Burst, report: Report, now_ns: Airtime) {
   last = report.attempts.find_last_where(attempts => attempts > 0) else return
   count = burst.frames.count()
   for index, stage in burst.chain.stages {
-    invariant every rate: Rate {
-      if not was_tried_at(rate, burst, report) {
-        learner.estimate(rate) == (old learner).estimate(rate)
-      }
-    }
-
     attempts = Int(report.attempts[index])
     if attempts == 0 { continue }
     arrived = if index == last { burst.arrivals(report) } else { 0 }

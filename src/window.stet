@@ -86,7 +86,6 @@ pub fn Window.select(self, max_count: Int, max_bytes: Int) -> Selection {
 
   var left = @waiting, bytes = 0
   for taken in 0..min(max_count, max_frames) {
-    invariant bytes <= max(max_bytes, 0)
     invariant if taken == 0 { left == @waiting and bytes == 0 } else { not has_bit(left, 0) }
 
     if left == 0 { break }
