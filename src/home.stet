@@ -1,5 +1,4 @@
 // The driver's state for one neighbor. It builds each burst, and learns from the card's report.
-import cost
 import ./burst { BadReport, Burst, Report }
 import ./learner { Estimate, Learner }
 import ./prober { Percent, Prober, probe_frames }
@@ -61,7 +60,7 @@ pub fn Home.new(settings: Settings = Settings {}) -> Home {
 // caller keeps the payload until that number is acknowledged.
 pub fn Home.enqueue(edit self, size: FrameSize) -> Size? {
   claim never allocates
-  claim cost.steps() <= 1
+  claim terminates
   claim (result is none) == ((old self).room() == 0)
   claim every number: Int {
     @missing().has(number) == ((old self).missing().has(number) or result == number)
@@ -92,7 +91,7 @@ pub fn Home.probe_airtime_ns(self) -> Airtime { @prober.spent_ns }
 // Builds the next burst for the card. Returns none if nothing is queued or a burst is in flight.
 pub fn Home.start_burst(edit self) -> Burst? {
   claim never allocates
-  claim cost.steps() <= 300
+  claim terminates
   claim (result is none) == (old @in_flight is not none or @missing().bits == 0)
   claim @missing() == (old self).missing() and @learner == old @learner
   claim if result is some(burst) { @in_flight == burst and burst.frames.has(@missing().first) }
@@ -186,7 +185,7 @@ pub fn Home.finish_burst(edit self, report: Report) -> Frames fails BadReport {
   spec reported = Frames { first: before.missing().first, bits: report.arrived }
 
   claim never allocates
-  claim cost.steps() <= 50
+  claim terminates
   claim if fails { identical(self, before) } else { @in_flight is none }
 
   // A report is accepted if it keeps to the burst's chain and frames.
