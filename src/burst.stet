@@ -33,6 +33,11 @@ pub BadReport is Shown {
 
 // How long the burst held the air.
 pub fn Burst.airtime_ns(self, report: Report) -> Int {
+  claim result == range_list(0, 4).sum(
+    index => Int(report.attempts[index])
+      * (300_000 + @bytes * @chain.stages[index].rate.ns_per_byte)
+  )
+
   var total = 0
   for index, stage in @chain.stages {
     total += Int(report.attempts[index]) * stage.rate.airtime_ns(@bytes)

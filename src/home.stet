@@ -49,8 +49,16 @@ pub type Home {
     }
   }
 
+  // Only a report from the card earns airtime or changes what's known about a speed.
+  claim every pub method except [finish_burst] {
+    @totals.airtime_ns == old @totals.airtime_ns and @learner == old @learner
+  }
+
   // Probing keeps within its share at every moment, even with all that it has saved up.
   claim @prober.spent_ns * 100 + @prober.credit <= @totals.airtime_ns * @settings.probe_percent
+  claim every pub method {
+    @prober.spent_ns >= old @prober.spent_ns and @settings == old @settings
+  }
 
 pub fn Home.new(settings: Settings = Settings {}) -> Home {
   Home { settings, window: Window(settings.window), prober: Prober(settings.probe_percent) }
