@@ -13,7 +13,7 @@ QuickCard is Card {
   }
 }
 
-// Each home starts with `depth` frames, and gets a new one for each that's delivered.
+// Each home's queue is kept at `depth` frames, as far as its window allows.
 fn measure(homes: Int, depth: Int, frames: Int) {
   var driver = Driver(), card = QuickCard {}, delivered = 0, bursts = 0
   for _ in 0..homes {
@@ -27,12 +27,9 @@ fn measure(homes: Int, depth: Int, frames: Int) {
       turn = driver.serve_next() else panic("every home has frames queued")
       delivered += turn.delivered.count()
       bursts += 1
-      for _ in 0..min(
-        depth - driver.home(turn.home).missing().count(),
-        driver.home(turn.home).room(),
-      ) {
-        _ = driver.enqueue(turn.home, 1500)
-      }
+      home = driver.home(turn.home)
+      wanted = min(depth - home.missing().count(), home.room())
+      for _ in 0..wanted { _ = driver.enqueue(turn.home, 1500) }
     }
   }
 
