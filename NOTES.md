@@ -13,3 +13,17 @@
 5. No frame is sent beyond the receiver's window.
 6. A burst never holds the air for longer than the time limit, even if it needs every retry.
 7. No frame is lost: it stays queued until the home acknowledges it, or the caller resets the home.
+
+## Other rules
+- A frame's payload is 1 to 2,304 bytes. Frames are numbered from 0 for each home, and numbers never wrap.
+- A home's queue is as long as its receiver's window, counting from the oldest missing frame. `enqueue` refuses a frame beyond that.
+- A new home starts at the slowest speed, and gets faster only by probing.
+- The usual chain is two tries at the speed that delivers the most, one at the best slower speed, one at a still slower speed that delivers 90%, and one at the most robust. The most robust fills any stage that has no such speed.
+- A burst takes the oldest missing frames in order, and stops at the first that doesn't fit.
+- A probe is up to four queued frames, with one try at the probed speed and then the best, the second and the most robust. Only that first try counts as probing, and it counts even if the burst is canceled.
+- The speeds that could beat the best take turns at being probed, with the two just below it. Unused probing time is saved only up to about 12 ms.
+- An unanswered try blames its speed for every frame in the burst. The last try is credited with those of the burst's frames that are in the bitmap, since the card can't say which try carried them.
+- A speed's past counts for at most 64 frames in its average, and for half as much after each 100 ms of the home's airtime in which it wasn't tried. Nothing ages while a home is idle, and frames of all sizes count alike.
+- A bitmap may acknowledge frames of earlier bursts. A report is refused if it's about another burst, has more attempts than the chain allowed, or acknowledges a frame that wasn't sent. The Driver then cancels the burst, keeps its frames and fails with `CardFault`.
+- Busy homes take turns, a burst at a time. After an unanswered burst, a home gets one frame a burst and no probes until it answers. It also sits out one turn for each unanswered burst in a row, up to 32, which costs no airtime if no other home is busy.
+- Resetting a home drops its queue, which is handed back, along with its statistics and all that was learned. Its receiver has to start again too.
