@@ -42,6 +42,35 @@ test "a bad report costs its home a turn, and no frames" {
   expect driver.home(first).totals.delivered == 1
 }
 
+test "a fault names the home whose report was refused" {
+  var driver = Driver()
+  ids = List.filled_by(3, _ => driver.home_with(2))
+  for id in ids {
+    Card.transmit.answer_next(Report { burst_id: 7, attempts: [1, 0, 0, 0], arrived: 1 })
+    expect driver.serve_next() fails fault and fault.home == id
+  }
+}
+
+test "a turn names the frames that it delivered, and not those that come after" {
+  var driver = Driver()
+  _ = driver.home_with(6)
+  for burst_id, (arrived, numbers) in [(u64(0b10011), [0, 1, 4]), (0b1011, [2, 3, 5])] {
+    Card.transmit.answer_next(Report { burst_id, attempts: [1, 0, 0, 0], arrived })
+    expect driver.serve_next()?.delivered.numbers().list() == numbers
+  }
+}
+
+test "a burst of the largest frames counts every byte against the time limit" {
+  var driver = Driver()
+  id = driver.add_home()
+  while driver.enqueue(id, 2304) is not none {}
+  _ = driver.serve_next()
+
+  // Five tries of three such frames take 44.8 ms, and of four they'd take 59.2 ms.
+  burst = Card.transmit.calls[0].args.burst
+  expect burst.frames.count() == 3 and burst.bytes == 3 * 2344
+}
+
 test "a reset hands back the missing frames, and starts again at 0" {
   var driver = Driver()
   first = driver.home_with(3)
@@ -52,6 +81,15 @@ test "a reset hands back the missing frames, and starts again at 0" {
   expect driver.enqueue(first, 100) == 0
   expect driver.enqueue(first, 100) is none
   expect driver.drain() == [0]
+}
+
+test "a reset takes up each of the new settings, and forgets the rest" {
+  var driver = Driver()
+  id = driver.home_with(3)
+  _ = driver.serve_next()
+  settings = Settings { window: 7, time_limit_us: 16_000, probe_percent: 0 }
+  _ = driver.reset_home(id, settings)
+  expect driver.home(id) == Home(settings)
 }
 
 type Which = Int where 0 <= it < 4
@@ -93,4 +131,58 @@ test "a home that doesn't answer sits out more and more turns, until it does" {
   }
 
   expect driver.drain() == [0, 1, 0, 1, 1, 1]
+}
+
+// Never hears from home 0, and delivers the oldest frame of each burst to any other.
+type DeadLinkCard {}
+
+DeadLinkCard is Card {
+  fn transmit(self, home: HomeId, burst: Burst) -> Report {
+    if Int(home) == 0 {
+      return Report { burst_id: burst.id, attempts: [2, 1, 1, 1], arrived: 0 }
+    }
+
+    Report { burst_id: burst.id, attempts: [1, 0, 0, 0], arrived: 1 }
+  }
+}
+
+// Keeps the other home busy until home 0 has had a turn, and returns how many it had meanwhile.
+fn Driver.turns_of_other(edit self, other: HomeId) -> Int {
+  var turns = 0
+  loop {
+    _ = @enqueue(other, 100)
+    turn = with Card = DeadLinkCard {} { @serve_next() }
+    if turn?.home != other { return turns }
+    turns += 1
+  }
+}
+
+test "a silent home never sits out more than 32 turns" {
+  var driver = Driver()
+  _ = driver.home_with(1)
+  other = driver.home_with(1)
+  expect driver.turns_of_other(other) == 0
+  for run in 1..=100 { expect driver.turns_of_other(other) == 1 + min(run, 32) }
+}
+
+test "a reset lets a silent home have its next turn" {
+  var driver = Driver()
+  silent = driver.home_with(1)
+  other = driver.home_with(1)
+  for _ in 0..10 { _ = driver.turns_of_other(other) }
+  _ = driver.reset_home(silent, Settings {})
+  _ = driver.enqueue(silent, 100)
+  expect driver.turns_of_other(other) == 1
+}
+
+test "a home keeps its frames through 100,000 unanswered bursts" {
+  var driver = Driver()
+  silent = driver.home_with(3)
+  with Card = DeadLinkCard {} {
+    for _ in 0..100_000 { expect driver.serve_next()?.delivered.count() == 0 }
+  }
+
+  expect driver.home(silent).totals.unanswered_run == 100_000
+  expect driver.home(silent).missing().numbers().list() == [0, 1, 2]
+  expect driver.drain() == [0, 0, 0]
 }
