@@ -38,6 +38,10 @@ pub fn Burst.airtime_ns(self, report: Report) -> Int {
       * (300_000 + @bytes * @chain.stages[index].rate.ns_per_byte)
   )
 
+  claim if every index in 0..4 { report.attempts[index] <= @chain.stages[index].tries } {
+    result <= @chain.worst_case_ns(@bytes)
+  }
+
   var total = 0
   for index, stage in @chain.stages {
     total += Int(report.attempts[index]) * stage.rate.airtime_ns(@bytes)

@@ -42,6 +42,15 @@ pub type Home {
     burst.frames.first + burst.frames.bits.bit_width() <= @sent_end
   }
 
+  claim if @in_flight is some(burst) { @fits_time_limit(burst) }
+
+  // A frame keeps the size that it was queued with.
+  claim every pub method {
+    every number: Int {
+      if (old self).missing().has(number) { @size_of(number) == (old self).size_of(number) }
+    }
+  }
+
   // An acknowledgment is for good.
   claim every pub method {
     every number: Int {
@@ -70,6 +79,7 @@ pub fn Home.enqueue(edit self, size: FrameSize) -> Size? {
   claim never allocates
   claim terminates
   claim (result is none) == ((old self).room() == 0)
+  claim if result is some(number) { @size_of(number) == size }
   claim every number: Int {
     @missing().has(number) == ((old self).missing().has(number) or result == number)
   }
@@ -82,6 +92,9 @@ pub fn Home.room(self) -> Int { @window.room() }
 
 // The frames that are queued and aren't acknowledged, including any that are in flight.
 pub fn Home.missing(self) -> Frames { @window.missing() }
+
+// The size that a missing frame was queued with.
+pub spec fn Home.size_of(self, number: Int) -> Int { @window.size_of(number) }
 
 pub fn Home.is_acknowledged(self, number: Int) -> Bool {
   0 <= number < @window.end and not @missing().has(number)
@@ -115,8 +128,9 @@ pub fn Home.start_burst(edit self) -> Burst? {
     }
   }
 
+  // Its length is the sum of its frames', and at that length even every retry fits the time limit.
   claim if result is some(burst) {
-    burst.chain.worst_case_ns(burst.bytes) <= Int(@settings.time_limit_us) * 1000
+    burst.bytes == @window.length_of(burst.frames) and @fits_time_limit(burst)
   }
 
   // A probe is charged for all of its first stage, and every other burst uses the learned chain.
@@ -152,7 +166,12 @@ spec fn Home.may_send(self, burst: Burst) -> Bool {
   burst.frames.first == @window.start
     and burst.frames.has(@window.start)
     and (burst.frames.bits & ~@missing().bits) == 0
-    and burst.chain.worst_case_ns(burst.bytes) <= Int(@settings.time_limit_us) * 1000
+    and burst.bytes == @window.length_of(burst.frames)
+    and @fits_time_limit(burst)
+}
+
+spec fn Home.fits_time_limit(self, burst: Burst) -> Bool {
+  burst.chain.worst_case_ns(burst.bytes) <= Int(@settings.time_limit_us) * 1000
 }
 
 // The longest burst of up to max_count frames that keeps to the time limit with this chain.
@@ -223,6 +242,9 @@ pub fn Home.finish_burst(edit self, report: Report) -> Frames fails BadReport {
   claim if succeeds and before.in_flight is some(burst) {
     @totals.airtime_ns == before.totals.airtime_ns + burst.airtime_ns(report)
   }
+
+  // Whichever tries the card made, they didn't hold the air for longer than the time limit.
+  claim @totals.airtime_ns - before.totals.airtime_ns <= Int(@settings.time_limit_us) * 1000
 
   burst = @in_flight else fail BadReport.not_in_flight
   prove if (report.arrived & ~burst.frames.bits) == 0 {

@@ -61,12 +61,29 @@ pub fn Window.is_empty(self) -> Bool { @waiting == 0 }
 // How many more frames can be queued now.
 pub fn Window.room(self) -> Int { @start + @size - @end }
 
+// The size that a missing frame was queued with.
+pub spec fn Window.size_of(self, number: Int) -> Int { @sizes[number.floor_mod(max_frames)] }
+
+// The length of some missing frames on the air: each one's size, and 40 bytes of framing.
+pub spec fn Window.length_of(self, frames: Frames) -> Int {
+  range_list(0, 64).sum(at => @length_at(frames, at))
+}
+
+spec fn Window.length_at(self, frames: Frames, at: Int) -> Int {
+  if has_bit(frames.bits, at) { @size_of(frames.first + at) + 40 } else { 0 }
+}
+
 // Queues a frame and returns its number, or returns none if the window is full.
 pub fn Window.push(edit self, size: FrameSize) -> Size? {
   claim if old @end < old @start + @size { result == old @end } else { result is none }
   claim @end == old @end + Int(result is not none) and @start == old @start and @size == old @size
   claim every number: Int {
     @missing().has(number) == ((old self).missing().has(number) or result == number)
+  }
+
+  claim if result is some(number) { @size_of(number) == size }
+  claim every number: Int {
+    if (old self).missing().has(number) { @size_of(number) == (old self).size_of(number) }
   }
 
   if @room() == 0 { return none }
@@ -81,16 +98,24 @@ pub fn Window.push(edit self, size: FrameSize) -> Size? {
 // frame to fit a later one, since the oldest is the one that holds the window back.
 pub fn Window.select(self, max_count: Int, max_bytes: Int) -> Selection {
   claim result.frames.first == @start and (result.frames.bits & ~@waiting) == 0
-  claim result.bytes <= max(max_bytes, 0)
+  claim result.bytes == @length_of(result.frames) and result.bytes <= max(max_bytes, 0)
   claim if @waiting != 0 and max_count > 0 and max_bytes >= 2304 + 40 { result.frames.has(@start) }
 
   var left = @waiting, bytes = 0
   for taken in 0..min(max_count, max_frames) {
     invariant if taken == 0 { left == @waiting and bytes == 0 } else { not has_bit(left, 0) }
+    invariant (left & ~@waiting) == 0
+    invariant bytes == @length_of(Frames { first: @start, bits: @waiting & ~left })
 
     if left == 0 { break }
     longer = bytes + @sizes[(@start + left.trailing_zeros()) % max_frames] + framing_bytes
     if longer > max_bytes { break }
+    proof one_more_frame(
+      self,
+      @waiting & ~left,
+      @waiting & ~(left & (left - 1)),
+      left.trailing_zeros(),
+    )
     bytes = longer
     left &= left - 1
   }
@@ -98,12 +123,32 @@ pub fn Window.select(self, max_count: Int, max_bytes: Int) -> Selection {
   Selection { frames: Frames { first: @start, bits: @waiting & ~left }, bytes }
 }
 
+// Setting one more bit adds that frame's length.
+proof fn one_more_frame(window: Window, fewer: u64, more: u64, at: Int) {
+  require 0 <= at < 64, not has_bit(fewer, at), more == fewer | (u64(1) << at)
+
+  spec before = Frames { first: window.start, bits: fewer }
+  spec after = Frames { first: window.start, bits: more }
+  claim window.length_of(after) == window.length_of(before) + window.size_of(window.start + at) + 40
+
+  prove every other in 0..64 {
+    has_bit(more, other) == (other == at or has_bit(fewer, other))
+  } by bits
+
+  sum_differs_at(
+    range_list(0, 64),
+    at,
+    i => window.length_at(after, i),
+    i => window.length_at(before, i),
+  )
+}
+
 // Marks frames as acknowledged, where bit i stands for frame start + i, and slides the window up to
 // the oldest that's still missing. Returns those that hadn't been acknowledged before.
 pub fn Window.acknowledge(edit self, arrived: u64) -> Frames {
   spec reported = Frames { first: old @start, bits: arrived }
 
-  claim @end == old @end and @size == old @size
+  claim @end == old @end and @size == old @size and @sizes == old @sizes
   claim every number: Int {
     @missing().has(number) == ((old self).missing().has(number) and not reported.has(number))
   }
