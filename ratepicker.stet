@@ -9,6 +9,7 @@ pub module
 import ./src/burst as bursts
 import ./src/home as homes
 import ./src/learner
+import ./src/line { Line }
 import ./src/prober
 import ./src/rates
 import ./src/window
@@ -45,15 +46,14 @@ pub port Card {
   transmit(home: HomeId, burst: Burst) -> Report
 }
 
-// The homes that have frames to send are in a line, which is linked through their slots. So a turn
-// costs the same however many homes are idle.
-type Slot { home: Home, is_in_line: Bool = false, behind: HomeId? = none, turns_to_skip: Size = 0 }
+type Slot { home: Home, turns_to_skip: Size = 0 }
 
 // An unanswered burst uses up its whole chain, so a home that's out of reach would take more of the
 // air than one that works. It sits out a turn for each such burst in a row, up to this many.
 const max_skipped_turns = 32
 
-pub type Driver { slots: List<Slot> = [], front: HomeId? = none, back: HomeId? = none }
+// The homes that have frames to send are in a line, so a turn costs the same however many are idle.
+pub type Driver { slots: List<Slot> = [], line: Line = Line() }
 
 // One home's turn. The caller can free the payloads of the frames that were delivered.
 pub data Turn { home: HomeId, delivered: Frames }
@@ -71,6 +71,7 @@ pub fn Driver.new() -> Driver { Driver {} }
 // Homes are numbered from 0, in the order that they're added. Only this call allocates.
 pub fn Driver.add_home(edit self, settings: Settings = Settings {}) -> HomeId {
   @slots.push(Slot { home: Home(settings) })
+  @line.add_home()
   HomeId.at(@slots, @slots.size - 1)
 }
 
@@ -89,7 +90,7 @@ pub fn Driver.enqueue(edit self, id: HomeId, size: FrameSize) -> Size? {
   claim never allocates
 
   number = try @slots[id].home.enqueue(size)
-  @join_line(id)
+  @line.join(Int(id))
   number
 }
 
@@ -103,10 +104,11 @@ pub fn Driver.serve_next(edit self) -> Turn? fails CardFault uses Card {
 
   claim Card.transmit.calls.size <= 1
 
-  while @leave_line() is some(id) {
+  while @line.leave() is some(number) {
+    id = HomeId.at(@slots, number)
     if @slots[id].turns_to_skip > 0 {
       @slots[id].turns_to_skip -= 1
-      @join_line(id)
+      @line.join(Int(id))
       continue
     }
 
@@ -115,29 +117,14 @@ pub fn Driver.serve_next(edit self) -> Turn? fails CardFault uses Card {
     report = Card.transmit(id, burst)
     delivered = @slots[id].home.finish_burst(report) catch reason {
       @slots[id].home.cancel_burst()
-      @join_line(id)
+      @line.join(Int(id))
       fail CardFault { home: id, reason }
     }
 
     @slots[id].turns_to_skip = min(@slots[id].home.totals.unanswered_run, max_skipped_turns)
-    if @slots[id].home.missing().count() > 0 { @join_line(id) }
+    if @slots[id].home.missing().count() > 0 { @line.join(Int(id)) }
     return Turn { home: id, delivered }
   }
 
   none
-}
-
-fn Driver.join_line(edit self, id: HomeId) {
-  if @slots[id].is_in_line { return }
-  @slots[id].is_in_line = true
-  if @back is some(last) { @slots[last].behind = id } else { @front = id }
-  @back = id
-}
-
-fn Driver.leave_line(edit self) -> HomeId? {
-  id = try @front
-  @slots[id].is_in_line = false
-  @front = @slots[id].behind.take()
-  if @front is none { @back = none }
-  id
 }
