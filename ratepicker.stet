@@ -48,12 +48,33 @@ pub port Card {
 
 type Slot { home: Home, turns_to_skip: Size = 0 }
 
+fn Slot.is_busy(self) -> Bool { @home.missing().bits != 0 }
+
 // An unanswered burst uses up its whole chain, so a home that's out of reach would take more of the
 // air than one that works. It sits out a turn for each such burst in a row, up to this many.
 const max_skipped_turns = 32
 
 // The homes that have frames to send are in a line, so a turn costs the same however many are idle.
 pub type Driver { slots: List<Slot> = [], line: Line = Line() }
+  claim @line.homes() == @slots.size
+
+  // No home is stranded: each that has a frame is in the line, and is free to start a burst.
+  claim every number, slot in @slots {
+    slot.home.in_flight is none and (not slot.is_busy() or @line.order.has(number))
+  }
+
+  // A home sits out only while it's silent and has frames waiting, and for 32 turns at most.
+  claim every slot in @slots {
+    slot.turns_to_skip <= min(slot.home.totals.unanswered_run, 32)
+      and (slot.turns_to_skip == 0 or slot.is_busy())
+  }
+
+// Every home but this one is as it was.
+spec fn Driver.changed_only(self, before: Driver, id: HomeId) -> Bool {
+  @slots.size == before.slots.size and every number, slot in before.slots {
+    number == Int(id) or identical(@slots[number].home, slot.home)
+  }
+}
 
 // One home's turn. The caller can free the payloads of the frames that were delivered.
 pub data Turn { home: HomeId, delivered: Frames }
@@ -70,6 +91,9 @@ pub fn Driver.new() -> Driver { Driver {} }
 
 // Homes are numbered from 0, in the order that they're added. Only this call allocates.
 pub fn Driver.add_home(edit self, settings: Settings = Settings {}) -> HomeId {
+  claim Int(result) == old @slots.size and identical(@home(result), Home(settings))
+  claim identical(@slots[..Int(result)], old @slots[..])
+
   @slots.push(Slot { home: Home(settings) })
   @line.add_home()
   HomeId.at(@slots, @slots.size - 1)
@@ -81,13 +105,28 @@ pub fn Driver.home(self, id: HomeId) -> read Home { @slots[id].home }
 // Starts a home afresh from frame 0, as when its radio has rejoined with an empty window. Returns
 // the frames that this drops.
 pub fn Driver.reset_home(edit self, id: HomeId, settings: Settings) -> Frames {
+  claim never allocates
+  claim identical(@home(id), Home(settings)) and @slots[id].turns_to_skip == 0
+  claim result == (old self).home(id).missing() and @changed_only(old self, id)
+
   @slots[id].turns_to_skip = 0
   replace(edit @slots[id].home, Home(settings)).missing()
 }
 
 // Queues a frame and returns its number, or returns none if the home's window has no room.
 pub fn Driver.enqueue(edit self, id: HomeId, size: FrameSize) -> Size? {
+  spec before = (old self).home(id)
+
   claim never allocates
+  claim terminates
+  claim (result is none) == (before.room() == 0) and @changed_only(old self, id)
+  claim if result is some(number) {
+    @home(id).size_of(number) == size and not before.missing().has(number)
+  }
+
+  claim every number: Int {
+    @home(id).missing().has(number) == (before.missing().has(number) or result == number)
+  }
 
   number = try @slots[id].home.enqueue(size)
   @line.join(Int(id))
