@@ -69,12 +69,28 @@ pub type Driver { slots: List<Slot> = [], line: Line = Line() }
       and (slot.turns_to_skip == 0 or slot.is_busy())
   }
 
-// Every home but this one is as it was.
-spec fn Driver.changed_only(self, before: Driver, id: HomeId) -> Bool {
-  @slots.size == before.slots.size and every number, slot in before.slots {
-    number == Int(id) or identical(@slots[number].home, slot.home)
+  // Only a reset takes back an acknowledgment or changes a home's settings.
+  claim every pub method except [reset_home] {
+    every at, slot in old @slots {
+      @slots.get(at) is some(now)
+        and now.home.settings == slot.home.settings
+        and every number: Int {
+          if slot.home.is_acknowledged(number) { now.home.is_acknowledged(number) }
+        }
+    }
   }
-}
+
+  // Only a turn or a reset takes a frame from a queue.
+  claim every pub method except [reset_home, serve_next] {
+    every at, slot in old @slots {
+      every number: Int {
+        if slot.home.missing().has(number) {
+          @slots[at].home.missing().has(number)
+            and @slots[at].home.size_of(number) == slot.home.size_of(number)
+        }
+      }
+    }
+  }
 
 // One home's turn. The caller can free the payloads of the frames that were delivered.
 pub data Turn { home: HomeId, delivered: Frames }
@@ -141,29 +157,133 @@ pub fn Driver.serve_next(edit self) -> Turn? fails CardFault uses Card {
     last Home.start_burst returned some(built) and sent == built
   }
 
+  claim before Card.transmit(id, sent) { may_go_on_air(sent, (old self).home(id)) }
+
+  // There's one burst if any home has a frame to send, and otherwise none.
   claim Card.transmit.calls.size <= 1
+  claim (Card.transmit called) == (old @slots).any(slot => slot.is_busy())
+  claim (Card.transmit called) == (fails or result is not none)
+  claim @slots.size == old @slots.size
+  claim if Card.transmit never called { @has_homes_of(old self) }
 
-  while @line.leave() is some(number) {
-    id = HomeId.at(@slots, number)
-    if @slots[id].turns_to_skip > 0 {
-      @slots[id].turns_to_skip -= 1
-      @line.join(Int(id))
-      continue
-    }
-
-    // A home that was reset keeps its place in the line, and may have nothing to send.
-    burst = @slots[id].home.start_burst() else continue
-    report = Card.transmit(id, burst)
-    delivered = @slots[id].home.finish_burst(report) catch reason {
-      @slots[id].home.cancel_burst()
-      @line.join(Int(id))
-      fail CardFault { home: id, reason }
-    }
-
-    @slots[id].turns_to_skip = min(@slots[id].home.totals.unanswered_run, max_skipped_turns)
-    if @slots[id].home.missing().count() > 0 { @line.join(Int(id)) }
-    return Turn { home: id, delivered }
+  // The home that's served hears the card's report, and no other changes.
+  claim every Card.transmit(id, _) returned report {
+    identical(@home(id), after_turn((old self).home(id), report)) and @changed_only(old self, id)
   }
 
-  none
+  claim every Card.transmit(_, burst) returned report {
+    if burst.matches(report) { succeeds }
+  }
+
+  // The caller is told which home was served, and of just the frames that left its queue.
+  claim every Card.transmit(id, burst) returned report {
+    if succeeds {
+      result is some(turn)
+        and turn.home == id
+        and delivers(report, burst, turn.delivered, (old self).home(id), @home(id))
+    }
+  }
+
+  // A fault names the home that was served, and costs it no frame.
+  claim every Card.transmit(id, _) returned _ {
+    if fails fault {
+      fault.home == id and @home(id).missing() == (old self).home(id).missing()
+    }
+  }
+
+  // A speed that wasn't tried is neither credited nor blamed, and nor is any after a fault.
+  claim every Card.transmit(id, burst) returned report {
+    every rate: Rate {
+      if fails or not homes.was_tried_at(rate, burst, report) {
+        @home(id).estimate(rate) == (old self).home(id).estimate(rate)
+      }
+    }
+  }
+
+  @advance_line()
+  id = HomeId.at(@slots, try @line.leave())
+  edit slot = @slots[id]
+  burst = slot.home.start_burst() else panic("the home at the front has a frame to send")
+  report = Card.transmit(id, burst)
+  delivered = slot.home.finish_burst(report) catch reason {
+    slot.home.cancel_burst()
+    @line.join(Int(id))
+    fail CardFault { home: id, reason }
+  }
+
+  slot.turns_to_skip = min(slot.home.totals.unanswered_run, max_skipped_turns)
+  if slot.is_busy() { @line.join(Int(id)) }
+  Turn { home: id, delivered }
+}
+
+// Moves the line on until it's empty, or the home at the front can have its turn.
+fn Driver.advance_line(edit self) {
+  claim @has_homes_of(old self)
+  claim if @line.order.first() is some(number) {
+    @slots[number].is_busy() and @slots[number].turns_to_skip == 0
+  }
+
+  while @line.front is some(number) {
+    invariant @has_homes_of(old self)
+
+    edit slot = @slots[number]
+    if slot.turns_to_skip == 0 and slot.is_busy() { return }
+    _ = @line.leave()
+
+    // A home that was reset keeps its place in the line, and may have nothing to send.
+    if slot.turns_to_skip == 0 { continue }
+    slot.turns_to_skip -= 1
+    @line.join(number)
+  }
+}
+
+// Every home is as it was.
+spec fn Driver.has_homes_of(self, before: Driver) -> Bool {
+  @slots.size == before.slots.size
+    and every number, slot in before.slots { identical(@slots[number].home, slot.home) }
+}
+
+// Every home but this one is as it was.
+spec fn Driver.changed_only(self, before: Driver, id: HomeId) -> Bool {
+  @slots.size == before.slots.size and every number, slot in before.slots {
+    number == Int(id) or identical(@slots[number].home, slot.home)
+  }
+}
+
+// The burst has the home's oldest missing frame, and only missing frames that are within its
+// window. With every retry, it keeps to the time limit, and the last is at the most robust speed.
+spec fn may_go_on_air(burst: Burst, home: Home) -> Bool {
+  missing = home.missing()
+  burst.frames.first == missing.first
+    and burst.frames.has(missing.first)
+    and (every number: Int {
+      if burst.frames.has(number) {
+        missing.has(number) and number < missing.first + home.settings.window
+      }
+    })
+    and burst.bytes == home.length_of(burst.frames)
+    and burst.chain.worst_case_ns(burst.bytes) <= Int(home.settings.time_limit_us) * 1000
+    and burst.chain.stages[3].rate == :mcs0
+}
+
+// What one burst makes of a Home that's used directly. Only claims call this.
+fn after_turn(take home: Home, report: Report) -> Home {
+  _ = home.start_burst()
+  _ = home.finish_burst(report) catch _ { home.cancel_burst() }
+  home
+}
+
+// Just the missing frames that are in the report's bitmap left the queue, and were delivered.
+spec fn delivers(
+  report: Report,
+  burst: Burst,
+  delivered: Frames,
+  before: Home,
+  after: Home,
+) -> Bool {
+  reported = Frames { first: burst.frames.first, bits: report.arrived }
+  every number: Int {
+    after.missing().has(number) == (before.missing().has(number) and not reported.has(number))
+      and delivered.has(number) == (before.missing().has(number) and reported.has(number))
+  }
 }

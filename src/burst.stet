@@ -31,6 +31,14 @@ pub BadReport is Shown {
   }
 }
 
+// The report is about this burst, and keeps to its chain and its frames.
+pub spec fn Burst.matches(self, report: Report) -> Bool {
+  report.burst_id == @id
+    and (every index in 0..4 { report.attempts[index] <= @chain.stages[index].tries })
+    and report.attempts[0] > 0
+    and (report.arrived & ~@frames.bits) == 0
+}
+
 // How long the burst held the air.
 pub fn Burst.airtime_ns(self, report: Report) -> Int {
   claim result == range_list(0, 4).sum(

@@ -96,6 +96,9 @@ pub fn Home.missing(self) -> Frames { @window.missing() }
 // The size that a missing frame was queued with.
 pub spec fn Home.size_of(self, number: Int) -> Int { @window.size_of(number) }
 
+// The length of some missing frames on the air, from the sizes that they were queued with.
+pub spec fn Home.length_of(self, frames: Frames) -> Int { @window.length_of(frames) }
+
 pub fn Home.is_acknowledged(self, number: Int) -> Bool {
   0 <= number < @window.end and not @missing().has(number)
 }
@@ -130,7 +133,7 @@ pub fn Home.start_burst(edit self) -> Burst? {
 
   // Its length is the sum of its frames', and at that length even every retry fits the time limit.
   claim if result is some(burst) {
-    burst.bytes == @window.length_of(burst.frames) and @fits_time_limit(burst)
+    burst.bytes == @length_of(burst.frames) and @fits_time_limit(burst)
   }
 
   // A probe is charged for all of its first stage, and every other burst uses the learned chain.
@@ -166,7 +169,7 @@ spec fn Home.may_send(self, burst: Burst) -> Bool {
   burst.frames.first == @window.start
     and burst.frames.has(@window.start)
     and (burst.frames.bits & ~@missing().bits) == 0
-    and burst.bytes == @window.length_of(burst.frames)
+    and burst.bytes == @length_of(burst.frames)
     and @fits_time_limit(burst)
 }
 
@@ -216,13 +219,7 @@ pub fn Home.finish_burst(edit self, report: Report) -> Frames fails BadReport {
   claim if fails { identical(self, before) } else { @in_flight is none }
 
   // A report is accepted if it keeps to the burst's chain and frames.
-  claim if before.in_flight is some(burst)
-      and report.burst_id == burst.id
-      and (every index in 0..4 { report.attempts[index] <= burst.chain.stages[index].tries })
-      and report.attempts[0] > 0
-      and (report.arrived & ~burst.frames.bits) == 0 {
-    succeeds
-  }
+  claim if before.in_flight is some(burst) and burst.matches(report) { succeeds }
 
   // The frames that leave the queue are just those in the bitmap, and the caller is told of each.
   claim if succeeds {
@@ -282,7 +279,7 @@ pub fn Home.cancel_burst(edit self) {
 
 fn was_tried(report: Report) -> Bool { report.attempts != [0; 4] }
 
-spec fn was_tried_at(rate: Rate, burst: Burst, report: Report) -> Bool {
+pub spec fn was_tried_at(rate: Rate, burst: Burst, report: Report) -> Bool {
   any index in 0..4 {
     burst.chain.stages[index].rate == rate and report.attempts[index] > 0
   }

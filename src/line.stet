@@ -5,7 +5,7 @@ type Place { is_taken: Bool = false, behind: Size? = none }
 
 pub type Line {
   places: List<Place> = [],
-  front: Size? = none,
+  pub readonly front: Size? = none,
   back: Size? = none,
   pub readonly order: ProofOnly<List<Size>> = proof_only([]),  // From the front to the back.
 }
