@@ -6,6 +6,8 @@
 
 pub module
 
+part proofs/backlog
+
 import ./src/burst as bursts
 import ./src/home as homes
 import ./src/learner
@@ -79,6 +81,9 @@ pub type Driver { slots: List<Slot> = [], line: Line = Line() }
         }
     }
   }
+
+  // Any other call leaves at most one more step for serve_next to take.
+  claim every pub method except [serve_next] { @backlog() <= (old self).backlog() + 1 }
 
   // Only a turn or a reset takes a frame from a queue.
   claim every pub method except [reset_home, serve_next] {
@@ -176,11 +181,16 @@ pub fn Driver.serve_next(edit self) -> Turn? fails CardFault uses Card {
   }
 
   // The caller is told which home was served, and of just the frames that left its queue.
-  claim every Card.transmit(id, burst) returned report {
+  claim every Card.transmit(id, _) returned report {
     if succeeds {
       result is some(turn)
         and turn.home == id
-        and delivers(report, burst, turn.delivered, (old self).home(id), @home(id))
+        and homes.delivers(
+          report,
+          turn.delivered,
+          (old self).home(id).missing(),
+          @home(id).missing(),
+        )
     }
   }
 
@@ -200,7 +210,16 @@ pub fn Driver.serve_next(edit self) -> Turn? fails CardFault uses Card {
     }
   }
 
+  // One call may move the line 33 steps for each home that's in it. But each step was paid for by
+  // a frame that was queued or a burst that was sent, and a burst pays for 33 at most.
+  claim Line.leave.calls.size <= 33 * old @line.order.size + 1
+  claim Line.leave.calls.size + @backlog()
+    <= (old self).backlog() + if succeeds and result is none { 1 } else { 33 }
+
+  proof backlog_is_bounded(self)
   @advance_line()
+  spec ready = self
+  proof backlog_is_bounded(self)
   id = HomeId.at(@slots, try @line.leave())
   edit slot = @slots[id]
   burst = slot.home.start_burst() else panic("the home at the front has a frame to send")
@@ -208,34 +227,54 @@ pub fn Driver.serve_next(edit self) -> Turn? fails CardFault uses Card {
   delivered = slot.home.finish_burst(report) catch reason {
     slot.home.cancel_burst()
     @line.join(Int(id))
+    proof backlog_after_turn(ready, @line.order, @slots, Int(id))
     fail CardFault { home: id, reason }
   }
 
   slot.turns_to_skip = min(slot.home.totals.unanswered_run, max_skipped_turns)
   if slot.is_busy() { @line.join(Int(id)) }
+  proof backlog_after_turn(ready, @line.order, @slots, Int(id))
   Turn { home: id, delivered }
 }
 
 // Moves the line on until it's empty, or the home at the front can have its turn.
 fn Driver.advance_line(edit self) {
+  claim terminates
+  claim Line.leave.calls.size + @backlog() == (old self).backlog()
   claim @has_homes_of(old self)
   claim if @line.order.first() is some(number) {
     @slots[number].is_busy() and @slots[number].turns_to_skip == 0
   }
 
   while @line.front is some(number) {
+    decreases @backlog()
     invariant @has_homes_of(old self)
+    invariant Line.leave.calls.size + @backlog() == (old self).backlog()
 
+    spec before = self
+    proof backlog_is_bounded(self)
     edit slot = @slots[number]
     if slot.turns_to_skip == 0 and slot.is_busy() { return }
-    _ = @line.leave()
 
-    // A home that was reset keeps its place in the line, and may have nothing to send.
-    if slot.turns_to_skip == 0 { continue }
-    slot.turns_to_skip -= 1
-    @line.join(number)
+    // A home that was reset may have nothing to send, and then it doesn't rejoin.
+    _ = @line.leave()
+    if slot.turns_to_skip > 0 {
+      slot.turns_to_skip -= 1
+      @line.join(number)
+    }
+
+    proof backlog_after_turn(before, @line.order, @slots, number)
   }
 }
+
+// The steps that the line is owed: one for each home in it, and one for each turn that it sits out.
+spec fn Driver.backlog(self) -> Int { steps_owed(@line.order, @slots) }
+
+spec fn steps_owed(order: [Size], slots: [Slot]) -> Int {
+  order.sum(number => 1 + skips(slots, number))
+}
+
+spec fn skips(slots: [Slot], number: Int) -> Int { slots.get(number)?.turns_to_skip else 0 }
 
 // Every home is as it was.
 spec fn Driver.has_homes_of(self, before: Driver) -> Bool {
@@ -271,19 +310,4 @@ fn after_turn(take home: Home, report: Report) -> Home {
   _ = home.start_burst()
   _ = home.finish_burst(report) catch _ { home.cancel_burst() }
   home
-}
-
-// Just the missing frames that are in the report's bitmap left the queue, and were delivered.
-spec fn delivers(
-  report: Report,
-  burst: Burst,
-  delivered: Frames,
-  before: Home,
-  after: Home,
-) -> Bool {
-  reported = Frames { first: burst.frames.first, bits: report.arrived }
-  every number: Int {
-    after.missing().has(number) == (before.missing().has(number) and not reported.has(number))
-      and delivered.has(number) == (before.missing().has(number) and reported.has(number))
-  }
 }

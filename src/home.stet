@@ -212,7 +212,6 @@ fn Home.paid_probe(edit self, usual: Chain) -> Burst? {
 // acknowledge. A report that's refused changes nothing, so the burst is then still in flight.
 pub fn Home.finish_burst(edit self, report: Report) -> Frames fails BadReport {
   spec before = old self
-  spec reported = Frames { first: before.missing().first, bits: report.arrived }
 
   claim never allocates
   claim terminates
@@ -222,12 +221,7 @@ pub fn Home.finish_burst(edit self, report: Report) -> Frames fails BadReport {
   claim if before.in_flight is some(burst) and burst.matches(report) { succeeds }
 
   // The frames that leave the queue are just those in the bitmap, and the caller is told of each.
-  claim if succeeds {
-    every number: Int {
-      @missing().has(number) == (before.missing().has(number) and not reported.has(number))
-        and result.has(number) == (before.missing().has(number) and reported.has(number))
-    }
-  }
+  claim if succeeds { delivers(report, result, before.missing(), @missing()) }
 
   // A speed that wasn't tried is neither credited nor blamed.
   claim if before.in_flight is some(burst) {
@@ -238,6 +232,13 @@ pub fn Home.finish_burst(edit self, report: Report) -> Frames fails BadReport {
 
   claim if succeeds and before.in_flight is some(burst) {
     @totals.airtime_ns == before.totals.airtime_ns + burst.airtime_ns(report)
+  }
+
+  // An answer ends a run of unanswered bursts, and without one no frame leaves the queue.
+  claim if succeeds and report.arrived != 0 { @totals.unanswered_run == 0 }
+  claim if succeeds and report.arrived == 0 {
+    @totals.unanswered_run == before.totals.unanswered_run + Int(report.attempts != [0; 4])
+      and @missing() == before.missing()
   }
 
   // Whichever tries the card made, they didn't hold the air for longer than the time limit.
@@ -278,6 +279,17 @@ pub fn Home.cancel_burst(edit self) {
 }
 
 fn was_tried(report: Report) -> Bool { report.attempts != [0; 4] }
+
+// Just the missing frames that are in the report's bitmap left the queue, and were delivered.
+pub spec fn delivers(report: Report, delivered: Frames, before: Frames, after: Frames) -> Bool {
+  opaque
+
+  reported = Frames { first: before.first, bits: report.arrived }
+  every number: Int {
+    after.has(number) == (before.has(number) and not reported.has(number))
+      and delivered.has(number) == (before.has(number) and reported.has(number))
+  }
+}
 
 pub spec fn was_tried_at(rate: Rate, burst: Burst, report: Report) -> Bool {
   any index in 0..4 {
