@@ -40,10 +40,49 @@ fn measure(homes: Int, depth: Int, frames: Int) {
   )
 }
 
+// Uses up every chain, and never gets an answer.
+type SilentCard {}
+
+SilentCard is Card {
+  fn transmit(self, _home: HomeId, burst: Burst) -> Report {
+    Report { burst_id: burst.id, attempts: [2, 1, 1, 1], arrived: 0 }
+  }
+}
+
+// The worst case for one call. Every home is out of reach, so they all sit out their turns
+// together, and one call in each round goes through the whole line 32 times.
+fn measure_outage(homes: Int) {
+  var driver = Driver(), longest = List<F64>(), total_ns = 0.0
+  for _ in 0..homes { _ = driver.enqueue(driver.add_home(), 1500) }
+
+  rounds = 200
+  with Card = SilentCard {} {
+    for _ in 0..rounds {
+      var longest_ns = 0.0
+      for _ in 0..homes {
+        start = Clock.monotonic()
+        _ = driver.serve_next()
+        ns = (Clock.monotonic() - start).float_seconds() * 1e9
+        longest_ns = max(longest_ns, ns)
+        total_ns += ns
+      }
+
+      longest.push(longest_ns)
+    }
+  }
+
+  longest.sort_by(ns => ns)
+  Console.print(
+    "{homes} homes out of reach: {(total_ns / F64(rounds * homes)).to_fixed(0)} ns a burst, "
+      + "and {(longest[rounds / 2] / 1000.0).to_fixed(0)} us for a typical round's longest call"
+  )
+}
+
 fn main() {
   measure(1, 64, 1_000_000)
   measure(1, 64, 100_000_000)
   measure(100, 64, 100_000_000)
   measure(10_000, 64, 100_000_000)
   measure(100, 1, 10_000_000)
+  for homes in [100, 1000, 10_000] { measure_outage(homes) }
 }
