@@ -14,12 +14,30 @@ pub fn Frames.has(self, number: Int) -> Bool {
 pub fn Frames.count(self) -> Int { @bits.count_ones() }
 
 // The frames' numbers, lowest first.
-pub fn Frames.numbers(self) -> Numbers { Numbers { first: @first, bits: @bits } }
+pub fn Frames.numbers(self) -> Numbers {
+  claim result.left() == self
+
+  Numbers { first: @first, bits: @bits }
+}
 
 pub type Numbers { first: Size, bits: u64 }
 
+// The frames whose numbers haven't been given yet.
+pub spec fn Numbers.left(self) -> Frames { Frames { first: @first, bits: @bits } }
+
 pub Numbers is Iterator {
   fn next(edit self) -> Int? {
+    spec before = (old self).left()
+
+    // It gives each of the frames once, lowest first, and nothing else.
+    claim (result is none) == (before.bits == 0)
+    claim if result is some(lowest) {
+      before.has(lowest) and every number: Int {
+        @left().has(number) == (before.has(number) and number != lowest)
+          and (number >= lowest or not before.has(number))
+      }
+    }
+
     if @bits == 0 { return none }
     number = @first + @bits.trailing_zeros()
     @bits &= @bits - 1
