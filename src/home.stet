@@ -42,6 +42,14 @@ pub type Home {
     burst.frames.first + burst.frames.bits.bit_width() <= @sent_end
   }
 
+  // No frame is taken as acknowledged before it has been in a burst, and only start_burst sends
+  // one.
+  claim every number: Int {
+    if @is_acknowledged(number) { @was_sent(number) }
+  }
+  claim @sent_end <= @window.end
+  claim every pub method except [start_burst] { @sent_end == old @sent_end }
+
   claim if @in_flight is some(burst) { @fits_time_limit(burst) }
 
   // A frame keeps the size that it was queued with.
@@ -70,6 +78,10 @@ pub type Home {
   }
 
 pub fn Home.new(settings: Settings = Settings {}) -> Home {
+  claim result.settings == settings and result.totals == Totals {} and result.in_flight is none
+  claim result.missing() == Frames { first: 0, bits: 0 } and result.room() == settings.window
+  claim not result.was_sent(0)
+
   Home { settings, window: Window(settings.window), prober: Prober(settings.probe_percent) }
 }
 
@@ -103,6 +115,9 @@ pub fn Home.is_acknowledged(self, number: Int) -> Bool {
   0 <= number < @window.end and not @missing().has(number)
 }
 
+// Whether the frame has been in a burst.
+pub spec fn Home.was_sent(self, number: Int) -> Bool { 0 <= number < @sent_end }
+
 pub fn Home.best_rate(self) -> Rate { @learner.best() }
 
 pub fn Home.estimate(self, rate: Rate) -> Estimate { @learner.estimate(rate) }
@@ -129,6 +144,11 @@ pub fn Home.start_burst(edit self) -> Burst? {
         }
       }
     }
+  }
+
+  claim every number: Int {
+    @was_sent(number)
+      == ((old self).was_sent(number) or (result is some(burst) and burst.frames.has(number)))
   }
 
   // Its length is the sum of its frames', and at that length even every retry fits the time limit.
@@ -163,12 +183,17 @@ pub fn Home.start_burst(edit self) -> Burst? {
   burst
 }
 
-// The burst has the oldest missing frame and no frame that isn't missing, and it keeps to the
-// limit.
+// The burst is a run of the oldest missing frames, with none left out, and it keeps to the limit.
 spec fn Home.may_send(self, burst: Burst) -> Bool {
   burst.frames.first == @window.start
     and burst.frames.has(@window.start)
     and (burst.frames.bits & ~@missing().bits) == 0
+    and @window.start + burst.frames.bits.bit_width() <= @window.end
+    and (every at in 0..64 {
+      if at < burst.frames.bits.bit_width() and @missing().has(@window.start + at) {
+        burst.frames.has(@window.start + at)
+      }
+    })
     and burst.bytes == @length_of(burst.frames)
     and @fits_time_limit(burst)
 }

@@ -117,12 +117,20 @@ pub fn Window.push(edit self, size: FrameSize) -> Size? {
 pub fn Window.select(self, max_count: Int, max_bytes: Int) -> Selection {
   claim result.frames.first == @start and (result.frames.bits & ~@waiting) == 0
   claim result.bytes == @length_of(result.frames) and result.bytes <= max(max_bytes, 0)
+  claim @start + result.frames.bits.bit_width() <= @end
+  claim every at in 0..64 {
+    if has_bit(@waiting, at) and at < result.frames.bits.bit_width() {
+      has_bit(result.frames.bits, at)
+    }
+  }
+
   claim if @waiting != 0 and max_count > 0 and max_bytes >= 2304 + 40 { result.frames.has(@start) }
 
   var left = @waiting, bytes = 0
   for taken in 0..min(max_count, max_frames) {
     invariant if taken == 0 { left == @waiting and bytes == 0 } else { not has_bit(left, 0) }
     invariant (left & ~@waiting) == 0
+    invariant left == 0 or (@waiting & ~left).bit_width() <= left.trailing_zeros()
     invariant bytes == @length_of(Frames { first: @start, bits: @waiting & ~left })
 
     if left == 0 { break }
