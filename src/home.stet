@@ -80,7 +80,7 @@ pub type Home {
 pub fn Home.new(settings: Settings = Settings {}) -> Home {
   claim result.settings == settings and result.totals == Totals {} and result.in_flight is none
   claim result.missing() == Frames { first: 0, bits: 0 } and result.room() == settings.window
-  claim not result.was_sent(0)
+  claim not result.was_sent(0) and every rate: Rate { result.estimate(rate).sent == 0 }
 
   Home { settings, window: Window(settings.window), prober: Prober(settings.probe_percent) }
 }
@@ -165,6 +165,14 @@ pub fn Home.start_burst(edit self) -> Burst? {
 
   claim if result is some(burst) and not burst.is_probe { burst.chain == @learner.chain() }
 
+  // No experiment escapes that charge: every other try is at the most robust speed, or at one that
+  // has carried a frame to this home.
+  claim if result is some(burst) {
+    every index, stage in burst.chain.stages {
+      (index == 0 and burst.is_probe) or @learner.has_worked(stage.rate)
+    }
+  }
+
   if @in_flight is not none or @window.is_empty() { return none }
 
   chain = @learner.chain()
@@ -223,6 +231,8 @@ fn Home.paid_probe(edit self, usual: Chain) -> Burst? {
     @may_send(burst)
       and burst.is_probe
       and burst.chain.stages[0].tries == 1
+      and burst.chain.stages[1] == usual.stages[0]
+      and burst.chain.stages[2] == usual.stages[1]
       and @prober.spent_ns
         == old @prober.spent_ns + burst.chain.stages[0].rate.airtime_ns(burst.bytes)
   }

@@ -28,6 +28,7 @@ pub type Estimate {
   weight: Weight = 0,
   tried_at_ns: Airtime = 0,
 }
+  claim @arrived <= @sent and (@success == 0 or @arrived > 0)
 
 Estimate is Equal
 
@@ -63,10 +64,21 @@ pub fn Learner.record(edit self, rate: Rate, sent: Trials, arrived: Size, now_ns
 pub fn Learner.goodput(self, rate: Rate) -> Int { Int(@estimate(rate).success) * rate.kbps }
 
 // The speed that delivers the most. A tie goes to the slower one.
-pub fn Learner.best(self) -> Rate { @best_among(_ => true) }
+pub fn Learner.best(self) -> Rate {
+  claim every rate: Rate { @goodput(rate) <= @goodput(result) }
+
+  @best_among(_ => true)
+}
+
+// Using such a speed isn't an experiment, so it doesn't count as probing.
+pub spec fn Learner.has_worked(self, rate: Rate) -> Bool {
+  rate == :mcs0 or @estimate(rate).arrived > 0
+}
 
 // The best speed that passes a test, or the most robust if none of those does better than it.
 fn Learner.best_among(self, is_allowed: fn(Rate) -> Bool) -> Rate {
+  claim @has_worked(result)
+
   var best = most_robust, most = @goodput(most_robust)
   for rate in Rate.all {
     goodput = @goodput(rate)
@@ -80,6 +92,8 @@ fn Learner.best_among(self, is_allowed: fn(Rate) -> Bool) -> Rate {
 // goes unanswered suggests a fade, so the chain never falls back to a faster speed.
 pub fn Learner.chain(self) -> Chain {
   claim result.stages[0].tries == 2 and result.stages[1].tries == 1 and result.stages[2].tries == 1
+  claim result.stages[0].rate == @best()
+  claim every stage in result.stages { @has_worked(stage.rate) }
 
   best = @best()
   second = @best_among(rate => Int(rate) < Int(best))
