@@ -266,6 +266,10 @@ pub fn Home.finish_burst(edit self, report: Report) -> Frames fails BadReport {
   }
 
   claim if succeeds and before.in_flight is some(burst) {
+    is_judged_by(burst, report, before.learner, @learner)
+  }
+
+  claim if succeeds and before.in_flight is some(burst) {
     @totals.airtime_ns == before.totals.airtime_ns + burst.airtime_ns(report)
   }
 
@@ -332,6 +336,39 @@ pub spec fn was_tried_at(rate: Rate, burst: Burst, report: Report) -> Bool {
   }
 }
 
+// Each speed is blamed for the whole burst on each of its tries, and only the speed of the last try
+// is credited, with the burst's own frames that arrived.
+spec fn is_judged_by(burst: Burst, report: Report, before: Learner, after: Learner) -> Bool {
+  every rate: Rate {
+    after.estimate(rate).sent == before.estimate(rate).sent + blame(rate, burst, report, 4)
+      and after.estimate(rate).arrived
+        == before.estimate(rate).arrived + credit(rate, burst, report, 4)
+  }
+}
+
+// This and credit count just the first few stages, so that they can follow a loop over them.
+spec fn blame(rate: Rate, burst: Burst, report: Report, stages: Int) -> Int {
+  var frames = 0
+  for index in 0..4 {
+    if index < stages and burst.chain.stages[index].rate == rate {
+      frames += report.attempts[index] * burst.frames.bits.count_ones()
+    }
+  }
+
+  frames
+}
+
+spec fn credit(rate: Rate, burst: Burst, report: Report, stages: Int) -> Int {
+  had_last_try = any index in 0..4 {
+    index < stages
+      and burst.chain.stages[index].rate == rate
+      and report.attempts[index] > 0
+      and every later in 0..4 { later <= index or report.attempts[later] == 0 }
+  }
+
+  if had_last_try { (burst.frames.bits & report.arrived).count_ones() } else { 0 }
+}
+
 fn report_fault(burst: Burst, report: Report, sent_end: Size) -> BadReport? {
   claim (result is none)
     == (report.burst_id == burst.id
@@ -351,6 +388,7 @@ fn report_fault(burst: Burst, report: Report, sent_end: Size) -> BadReport? {
 
 // Each try is blamed for the whole burst, except that the last is credited with what arrived.
 fn learn(edit learner: Learner, burst: Burst, report: Report, now_ns: Airtime) {
+  claim is_judged_by(burst, report, old learner, learner)
   claim every rate: Rate {
     if not was_tried_at(rate, burst, report) {
       learner.estimate(rate) == (old learner).estimate(rate)
@@ -360,6 +398,13 @@ fn learn(edit learner: Learner, burst: Burst, report: Report, now_ns: Airtime) {
   last = report.attempts.find_last_where(attempts => attempts > 0) else return
   count = burst.frames.count()
   for index, stage in burst.chain.stages {
+    invariant every rate: Rate {
+      learner.estimate(rate).sent
+          == (old learner).estimate(rate).sent + blame(rate, burst, report, index)
+        and learner.estimate(rate).arrived
+          == (old learner).estimate(rate).arrived + credit(rate, burst, report, index)
+    }
+
     attempts = Int(report.attempts[index])
     if attempts == 0 { continue }
     arrived = if index == last { burst.arrivals(report) } else { 0 }
