@@ -52,6 +52,13 @@ pub type Home {
 
   claim if @in_flight is some(burst) { @fits_time_limit(burst) }
 
+  // No two bursts share an id, so a late report can't pass for the one on a newer burst.
+  claim if @in_flight is some(burst) { burst.id == @totals.bursts }
+  claim every pub method {
+    @totals.bursts
+      == old @totals.bursts + Int(old @in_flight is not none and @in_flight != old @in_flight)
+  }
+
   // A frame keeps the size that it was queued with.
   claim every pub method {
     every number: Int {
@@ -193,7 +200,8 @@ pub fn Home.start_burst(edit self) -> Burst? {
 
 // The burst is a run of the oldest missing frames, with none left out, and it keeps to the limit.
 spec fn Home.may_send(self, burst: Burst) -> Bool {
-  burst.frames.first == @window.start
+  burst.id == @totals.bursts
+    and burst.frames.first == @window.start
     and burst.frames.has(@window.start)
     and (burst.frames.bits & ~@missing().bits) == 0
     and @window.start + burst.frames.bits.bit_width() <= @window.end
@@ -252,8 +260,11 @@ pub fn Home.finish_burst(edit self, report: Report) -> Frames fails BadReport {
   claim terminates
   claim if fails { identical(self, before) } else { @in_flight is none }
 
-  // A report is accepted if it keeps to the burst's chain and frames.
+  // A report is accepted if it keeps to the burst's chain and frames, and never for another burst.
   claim if before.in_flight is some(burst) and burst.matches(report) { succeeds }
+  claim if succeeds {
+    before.in_flight is some(burst) and report.burst_id == burst.id
+  }
 
   // The frames that leave the queue are just those in the bitmap, and the caller is told of each.
   claim if succeeds { delivers(report, result, before.missing(), @missing()) }

@@ -143,3 +143,21 @@ test "a home keeps working after a century on the air" {
   home.totals.airtime_ns = 100 * 365 * 86_400 * 1_000_000_000
   expect home.first_probe(1500) is not none
 }
+
+// A real card works through the chain in order, but nothing here may depend on that.
+test "any pattern of tries is refused if it's over the chain's, and is otherwise counted" {
+  var home = clear_sky()
+  burst = home.started()
+  attempts = [u8(each(0..=3)), u8(each(0..=2)), u8(each(0..=2)), u8(each(0..=2))]
+  if attempts[0] > 2 or attempts[1..].has(2) {
+    expect home.report(attempts, 0) fails :too_many_attempts
+    return
+  }
+
+  last = attempts.find_last_where(tries => tries > 0) else return
+  expect home.report(attempts, 0b101) == [0, 2]
+  for index, stage in burst.chain.stages {
+    expect home.counts()[Int(stage.rate)]
+      == (17 * Int(attempts[index]), if index == last { 2 } else { 0 })
+  }
+}
