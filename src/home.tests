@@ -20,6 +20,8 @@ fn Home.counts(self) -> List<(Int, Int)> {
   Rate.all.map(rate => (@estimate(rate).sent - 100, @estimate(rate).arrived - 100))
 }
 
+expect Settings {} == Settings { window: 64, time_limit_us: 50_000, probe_percent: 5 }
+
 test "there's one burst at a time, and none without a frame" {
   var home = Home()
   expect home.start_burst() is none
@@ -126,6 +128,14 @@ test "a probe is a short burst with one try at a new speed, and a success is put
   expect home.probe_airtime_ns() == 4_094_560 and home.totals.bursts == 9
   _ = home.report([1, 0, 0, 0], 0b1111)
   expect home.best_rate() == :mcs1
+}
+
+test "a reported try earns exactly its share of probing time" {
+  var home = Home(Settings { probe_percent: 7 })
+  home.fill(1500)
+  _ = home.started()
+  _ = home.report([1, 0, 0, 0], 1)
+  expect home.prober.credit == 7 * (300_000 + 5 * 1540 * 1231)
 }
 
 test "a share of 0 turns probing off" {

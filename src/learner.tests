@@ -48,3 +48,25 @@ test "the average follows a plain one in floating point" (samples: List<(u8, u8,
     expect (F64(learner.estimate(:mcs3).success) - mean * 65536.0).abs() <= 65.0
   }
 }
+
+// The third stage takes a speed that delivers 90%, and none that falls short of that.
+expect speeds(taught([100, 100, 90, 89, 100, 100])) == [5, 4, 2, 0]
+
+// The plain version of the choice: the speed below a limit that delivers most, or the slower in a
+// tie.
+fn plain_best(learner: Learner, below: Int, min_success: Int) -> Int {
+  allowed = List
+    .filled_by(below, index => Rate.all[index])
+    .filter(rate => rate == :mcs0 or learner.estimate(rate).success >= min_success)
+    .sorted_by(rate => -Int(learner.estimate(rate).success) * rate.kbps)
+  Int(allowed.first() else Rate.mcs0)
+}
+
+type Loss = Int where 0 <= it <= 100
+
+test "the chain agrees with sorting the speeds" (losses: [Loss; 8]) {
+  learner = taught(losses.map(loss => Size(100 - loss)))
+  best = plain_best(learner, 8, 0)
+  second = plain_best(learner, best, 0)
+  expect speeds(learner) == [best, second, plain_best(learner, second, 58_982), 0]
+}

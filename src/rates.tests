@@ -1,5 +1,9 @@
 expect Rate.all.size == rate_count
 expect Rate.all.map(rate => rate.kbps).is_sorted()
+
+expect Rate.all.map(rate => rate.kbps)
+  == [6500, 13_000, 19_500, 26_000, 39_000, 52_000, 58_500, 65_000]
+
 expect Rate.all[0] == most_robust
 
 // 1,540 bytes at 6.5 Mbit/s take 1,895.4 us.

@@ -9,6 +9,7 @@ type Books {
   arrived: [Int; 8] = [0; 8],
   resent: Int = 0,
   airtime_ns: Int = 0,
+  probes: Int = 0,
   probe_ns: Int = 0,
   is_quiet: Bool = false,
 }
@@ -35,6 +36,7 @@ fn Books.start(edit self, burst: Burst, settings: Settings) -> List<Frame> {
 
   @resent += frames.count(frame => frame.was_sent)
   for frame in frames { @frames[frame.number].was_sent = true }
+  @probes += Int(burst.is_probe)
   if burst.is_probe { @probe_ns += try_ns(burst.chain.stages[0].rate, frames) }
   frames
 }
@@ -115,7 +117,7 @@ test "a home agrees with plain bookkeeping" (
     expect Rate.all.all(rate => home.estimate(rate).arrived == books.arrived[Int(rate)])
     expect home.totals.delivered == books.frames.count(frame => frame.is_acknowledged)
     expect home.totals.resent == books.resent and home.totals.airtime_ns == books.airtime_ns
-    expect home.probe_airtime_ns() == books.probe_ns
+    expect home.probe_airtime_ns() == books.probe_ns and home.probes() == books.probes
     expect books.probe_ns * 100 <= books.airtime_ns * probe_percent
   }
 }
