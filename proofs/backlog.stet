@@ -22,7 +22,5 @@ proof fn backlog_after_turn(before: Driver, order: [Size], slots: [Slot], number
       + if order.size == before.line.order.size { 1 + skips(slots, number) } else { 0 }
 
   rest = before.line.order[1..]
-  prove before.line.order == [number] + rest
-  prove every other in rest { other != number }
   sum_same(rest, other => 1 + skips(slots, other), other => 1 + skips(before.slots, other))
 }

@@ -157,10 +157,6 @@ proof fn one_more_frame(window: Window, fewer: u64, more: u64, at: Int) {
   spec after = Frames { first: window.start, bits: more }
   claim window.length_of(after) == window.length_of(before) + window.size_of(window.start + at) + 40
 
-  prove every other in 0..64 {
-    has_bit(more, other) == (other == at or has_bit(fewer, other))
-  } by bits
-
   sum_differs_at(
     range_list(0, 64),
     at,
