@@ -2,6 +2,7 @@
 
 ## Open questions about the spec
 - **What does the time limit cover?** The spec says that a burst fits "a time limit". Here it covers the worst case: every try at all four speeds. That satisfies the weaker readings too (one try, or just the first), but it means that a limit has to be tens of milliseconds for bursts to be long.
+- **Does "constant work per frame" have to hold for every call?** Here it holds on average, for each time that a frame is sent. One call of `serve_next` may pass over each silent home 32 times, which README.md puts in numbers. A bound for every call would need another way to schedule silent homes, and would change the order of turns.
 - **Is a frame ever given up on?** The spec doesn't say, and its card has no way to tell a receiver to skip a frame. So a frame is resent until it's acknowledged, or until the caller resets its home.
 - **Which speeds does the card have?** The spec doesn't list them. These are the eight of single-stream 802.11n, from 6.5 to 65 Mbit/s, and the slowest is taken to be the most robust.
 
@@ -13,6 +14,8 @@
 5. No frame is sent beyond the receiver's window.
 6. A burst never holds the air for longer than the time limit, even if it needs every retry.
 7. No frame is lost: it stays queued until the home acknowledges it, or the caller resets the home.
+8. The caller is told of just the frames that left a queue, and whose they were, since it frees their payloads.
+9. The work for each burst is bounded on average, however many homes there are, and only adding a home allocates.
 
 ## Other rules
 - A frame's payload is 1 to 2,304 bytes. Frames are numbered from 0 for each home, and numbers never wrap.

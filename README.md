@@ -44,23 +44,54 @@ The driver holds only the sizes of frames. You keep the payloads, and a ring of 
 | `probes()`, `probe_airtime_ns()` | What probing has cost |
 | `missing()`, `room()`, `is_acknowledged(number)` | The queue |
 
-A home takes about 500 bytes, whatever its traffic. bench/main.stet measured 8 to 10 ns a frame with full queues, from one home to 10,000, and about 70 ns a burst when each has a single frame.
+## What it costs
+A home takes about 500 bytes, whatever its traffic. bench/main.stet measured 6 to 10 ns a frame with full queues, from one home to 10,000, and about 60 ns a burst when each has a single frame.
+
+**The work of `serve_next` is constant on average, but not for each call.** A home that doesn't answer sits out up to 32 turns, and passing over it is one step of the line. When every home is out of reach, one call may go through the whole line 32 times:
+
+| Homes out of reach | The longest call in a round of turns | The average call |
+|-|-|-|
+| 100 | 15 us | 0.3 us |
+| 1,000 | 150 us | 0.3 us |
+| 10,000 | 1.6 ms | 0.3 us |
+
+If each call has a deadline, allow for that, or schedule `Home`s yourself. A burst that has to be resent costs its work again.
 
 ## What's proved
-These hold for each `Home`, whatever the card reports. The Driver is proved to give the card only a burst that a Home has just built.
-- A report leaves the statistics of every speed that it didn't try exactly as they were. Starting or canceling a burst changes no speed's.
+These hold whatever the card reports. Airtime means the package's own formula: 300 us a try, plus the bytes at the speed, with 40 bytes of framing for each frame.
+
+**For each `Home`, alone or in a Driver:**
+- A report blames each speed for the whole burst on each of its tries, and credits only the last try's speed, with the burst's frames that arrived. It leaves the statistics of every speed that it didn't try exactly as they were, and nothing but a report changes them.
 - Every retry chain ends with a try at the most robust speed.
-- Each probe's one try is charged in full before it's sent, and the charges never exceed the share of the airtime that the card has reported.
+- Each probe's one try is charged in full before it's sent, and the charges never exceed the share of the airtime that the card has reported. Every other try is at the most robust speed, or at one that has been credited with a frame.
 - A burst has only missing frames, always including the oldest, and none is a whole window ahead of that one. There's a burst whenever a frame is missing and none is in flight.
-- Just the frames in an accepted bitmap leave the queue, the caller is told of each, and they stay acknowledged. A refused report changes nothing.
-- A burst of the length that it states keeps to the time limit, even with every retry. That this length is the sum of its frames' is only tested.
-- A Home's `enqueue`, `start_burst` and `finish_burst` never allocate, and always end. Their constant cost is only measured.
+- A burst's length is the sum of its frames', at the sizes that they were queued with. It keeps to the time limit even with every retry, and so does the airtime of any report that's accepted.
+- Just the frames in an accepted bitmap leave the queue, the caller is told of each, and they stay acknowledged. No frame leaves before it has been in a burst. `numbers()` gives each frame of a bitmap once, lowest first.
+- A report is accepted if it has a try at the first stage, and keeps to its burst's chain and frames. One that quotes an earlier burst of the same Home never is. A refused report changes nothing.
+- `enqueue`, `start_burst` and `finish_burst` never allocate, and always end.
 
-Airtime here means the package's own formula: 300 us a try, plus the bytes at the speed, with 40 bytes of framing for each frame.
+**For the Driver:**
+- `serve_next` sends one burst if any home has a missing frame, and otherwise none. The burst keeps to the frames, window and time limit of the home that it's addressed to.
+- That home changes just as it would if you'd given it the card's report yourself, and no other home changes. The `Turn` names it, and just the frames that left its queue. A `CardFault` names it too, and then it keeps its frames and no speed is judged.
+- `enqueue` queues the frame at the size that you gave, unless the window is full.
+- `add_home` and `reset_home` give a new home with all of your settings. A reset hands back the missing frames, and ends any sitting out. Nothing else drops a frame, takes back an acknowledgment or changes a home's settings.
+- Every home with a missing frame is in the line, and never has more than 32 turns left to sit out.
+- One call of `serve_next` takes at most 33 steps for each home in the line, plus one. Over a Driver's life, there are at most 33 steps for each burst, and one for each other call.
+- `serve_next` ends and never allocates, apart from what your card does. That's proved with a card that only returns a report, which may be any report (proved.stet). `enqueue` and `reset_home` never allocate.
 
-## What's tested
-- The amounts of credit and blame, the totals, the lengths of bursts and the refusal of impossible reports, against plain bookkeeping. The moving average, against one in floating point.
-- The choice of speeds. On the simulated card it delivers over 70% of what the best single speed would with no overhead, on steady links and within two seconds of a change in the weather. It hasn't been run on real hardware.
-- The Driver's order of turns, resets, and turning a bitmap into frame numbers with `numbers()`.
+**Where the proofs stop:**
+- They believe the card. A bitmap that wrongly names a frame that was sent will lose it, and a card that makes more tries than it reports can overrun the time limit.
+- They take for granted that your card doesn't itself call a Home or the Card port.
+- They count steps of the line, and not time. That a step and a burst each take bounded time is only measured.
+- They're about calls that return, and don't rule out a panic. See the last section.
 
-Indexes and arithmetic that aren't proved safe are checked at run time. The simulated card checks on every burst that no acknowledged frame is resent, the window is kept and the chain ends at the most robust speed.
+## What's only tested
+- The choice of speeds, apart from `best_rate()` having the highest expected throughput. The chain is compared with sorting the speeds, and the moving average with one in floating point. On the simulated card it delivers over 70% of what the best single speed would with no overhead, on steady links and within two seconds of a change in the weather. It hasn't been run on real hardware.
+- That probes do get sent and at which speeds, and that a burst is as long as it could be.
+- The counts of delivered and resent frames and of probes, and the reason that's given for a refused report.
+- The Driver's order of turns, including how many a silent home sits out, and so that every busy home gets one. It's compared with a plain list of Homes, with a card that answers, is silent or misreports.
+
+## What's checked at run time
+Indexes and arithmetic that aren't proved safe are checked as they run, and panic if they fail. One such is a `HomeId` that's beyond a Driver's homes. An id from another Driver isn't noticed if it's in range.
+
+The simulated card checks on every burst that no acknowledged frame is resent, the window is kept and the chain ends at the most robust speed.

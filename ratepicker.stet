@@ -56,7 +56,7 @@ fn Slot.is_busy(self) -> Bool { @home.missing().bits != 0 }
 // air than one that works. It sits out a turn for each such burst in a row, up to this many.
 const max_skipped_turns = 32
 
-// The homes that have frames to send are in a line, so a turn costs the same however many are idle.
+// The homes that have frames to send are in a line, so idle ones add nothing to a turn's cost.
 pub type Driver { slots: List<Slot> = [], line: Line = Line() }
   claim @line.homes() == @slots.size
 
@@ -82,7 +82,7 @@ pub type Driver { slots: List<Slot> = [], line: Line = Line() }
     }
   }
 
-  // Any other call leaves at most one more step for serve_next to take.
+  // No call saves up more than one step of work for serve_next.
   claim every pub method except [serve_next] { @backlog() <= (old self).backlog() + 1 }
 
   // Only a turn or a reset takes a frame from a queue.
@@ -156,6 +156,7 @@ pub fn Driver.enqueue(edit self, id: HomeId, size: FrameSize) -> Size? {
 
 // Sends one burst to the next home in the line, or returns none if nothing is queued. If the
 // card's report can't be true it's ignored, and the burst's frames wait for the home's next turn.
+// Its work is constant on average, but one call may pass over each silent home up to 32 times.
 pub fn Driver.serve_next(edit self) -> Turn? fails CardFault uses Card {
   // The card gets only what a Home has built, so a Home's rules hold for all that goes on the air.
   claim before Card.transmit(_, sent) {
