@@ -1,6 +1,5 @@
 // A Driver against a plain list of Homes that take turns as NOTES.md says, with a card that says
 // anything. plain.tests checks the Homes themselves.
-import arrays
 import ratepicker {
   Burst, Card, CardFault, Driver, FrameSize, Home, HomeId, Percent, Report, Settings, WindowSize,
 }
@@ -25,9 +24,10 @@ fn Behavior.report(self, burst: Burst) -> Report {
       attempts: [1, 0, 0, 0],
       arrived: burst.frames.bits & ~lost,
     }
-    :is_silent => Report {
-      ..unsent,
-      attempts: arrays.map(burst.chain.stages, stage => u8(stage.tries)),
+    :is_silent => {
+      var report = unsent
+      for index, stage in burst.chain.stages { report.attempts[index] = stage.tries }
+      report
     }
     :never_sends => unsent
     :misreports => Report { ..unsent, attempts: [9, 0, 0, 0], arrived: 1 }
