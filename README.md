@@ -86,7 +86,7 @@ These hold whatever the card reports. Airtime means the package's own formula: 3
 - They're about calls that return, and don't rule out a panic. See the last section.
 
 ## What's only tested
-- The choice of speeds, apart from `best_rate()` having the highest expected throughput. The chain is compared with sorting the speeds, and the moving average with one in floating point. On the simulated card it delivers over 70% of what the best single speed would with no overhead, on steady links and within two seconds of a change in the weather. It hasn't been run on real hardware.
+- The choice of speeds. The chain is compared with sorting the speeds, and the moving average with one in floating point. On the simulated card it delivers over 70% of what the best single speed would with no overhead, on steady links and within two seconds of a change in the weather. It hasn't been run on real hardware.
 - That probes do get sent and at which speeds, and that a burst is as long as it could be.
 - The counts of delivered and resent frames and of probes, and the reason that's given for a refused report.
 - The Driver's order of turns, including how many a silent home sits out, and so that every busy home gets one. It's compared with a plain list of Homes, with a card that answers, is silent or misreports.

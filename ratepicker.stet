@@ -108,7 +108,11 @@ CardFault is Shown {
   }
 }
 
-pub fn Driver.new() -> Driver { Driver {} }
+pub fn Driver.new() -> Driver {
+  claim result.slots.is_empty() and result.backlog() == 0
+
+  Driver {}
+}
 
 // Homes are numbered from 0, in the order that they're added. Only this call allocates.
 pub fn Driver.add_home(edit self, settings: Settings = Settings {}) -> HomeId {
