@@ -51,6 +51,31 @@ test "a fault names the home whose report was refused" {
   }
 }
 
+fn repeat_first_report() {
+  Card.transmit.answer_next(Card.transmit.calls[0].result else panic("the card has reported"))
+}
+
+test "one home's report can't acknowledge another home's frames" {
+  var driver = Driver()
+  _ = driver.home_with(1)
+  other = driver.home_with(1)
+  _ = driver.serve_next()
+  repeat_first_report()
+  expect driver.serve_next() fails CardFault { reason: :not_in_flight, .. }
+  expect driver.home(other).missing().has(0)
+}
+
+test "a report from before a reset can't acknowledge the frames that came after" {
+  var driver = Driver()
+  id = driver.home_with(1)
+  _ = driver.serve_next()
+  _ = driver.reset_home(id, Settings {})
+  _ = driver.enqueue(id, 100)
+  repeat_first_report()
+  expect driver.serve_next() fails CardFault { reason: :not_in_flight, .. }
+  expect driver.home(id).missing().has(0)
+}
+
 test "a turn names the frames that it delivered, and not those that come after" {
   var driver = Driver()
   _ = driver.home_with(6)
