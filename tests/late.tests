@@ -1,0 +1,46 @@
+// A card that gives its reports late, or more than once.
+import ratepicker { Burst, Card, CardFault, Driver, HomeId, Rate, Report, Settings }
+
+const home_count = 3
+
+type Which = Int where 0 <= it < home_count
+
+// In a repeat, the card gives its report on one of the earlier bursts, whoever that was for.
+type Step = enqueue(Which) | reset(Which) | serve | repeat(u8)
+
+// The oldest frame of each burst arrives, so any of these reports would suit any burst.
+type RepeatingCard { reports: List<Report> = [], repeats: Int? = none }
+
+RepeatingCard is Card {
+  fn transmit(edit self, _home: HomeId, burst: Burst) -> Report {
+    @reports.push(Report { burst_id: burst.id, attempts: [1, 0, 0, 0], arrived: 1 })
+    @reports[@repeats.take() else (@reports.size - 1)]
+  }
+}
+
+test "a report on any earlier burst delivers no frame and judges no speed" (steps: List<Step>) {
+  var driver = Driver(), card = RepeatingCard {}
+  ids = List.filled_by(home_count, _ => driver.add_home())
+  for step in steps {
+    match step {
+      :enqueue(which) => _ = driver.enqueue(ids[which], 100)
+      :reset(which) => _ = driver.reset_home(ids[which], Settings {})
+      :serve => _ = with Card = edit card { driver.serve_next() }
+      :repeat(pick) => {
+        before = ids.map(id => copy driver.home(id))
+        if card.reports.is_empty() or before.all(home => home.missing().count() == 0) { continue }
+        card.repeats = Int(pick) % card.reports.size
+        with Card = edit card {
+          expect driver.serve_next() fails CardFault { reason: :not_in_flight, .. }
+        }
+
+        for which, id in ids {
+          expect driver.home(id).missing() == before[which].missing()
+          expect Rate.all.all(
+            rate => driver.home(id).estimate(rate) == before[which].estimate(rate)
+          )
+        }
+      }
+    }
+  }
+}
