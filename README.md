@@ -29,7 +29,7 @@ fn main() {
 ```
 This prints `5000 frames delivered, now at 39000 kbit/s`. For three homes in a storm, build the demo with `stet build demo/main.stet -o tmp/demo`, and run `tmp/demo`.
 
-The driver holds only the sizes of frames. You keep the payloads, and a ring of 64 for each home, indexed by frame number, is always enough. For a real card, provide the `Card` port, whose one operation sends a `Burst` and returns a `Report` (src/burst.stet). If the card reports by interrupt, or you have your own scheduler, leave out the Driver and keep a `Home` for each neighbor: call `enqueue`, `start_burst`, and then `finish_burst` or `cancel_burst`.
+The driver holds only the sizes of frames. You keep the payloads, and a ring of 64 for each home, indexed by frame number, is always enough. For a real card, provide the `Card` port, whose one operation sends a `Burst` and returns a `Report` (src/burst.stet). If the card reports by interrupt, or you have your own scheduler, leave out the Driver and keep a `Home` for each neighbor: call `enqueue`, `start_burst`, and then `finish_burst` or `cancel_burst`. Pass `start_burst` one more than the id of the last burst that the card was given, as the Driver does. Otherwise each Home numbers its bursts from 0, and could take a late report on another's burst for its own.
 
 | Setting | Default | Meaning |
 |-|-|-|
@@ -73,6 +73,7 @@ These hold whatever the card reports. Airtime means the package's own formula: 3
 **For the Driver:**
 - `serve_next` sends one burst if any home has a missing frame, and otherwise none. The burst keeps to the frames, window and time limit of the home that it's addressed to.
 - That home changes just as it would if you'd given it the card's report yourself, and no other home changes. The `Turn` names it, and just the frames that left its queue. A `CardFault` names it too, and then it keeps its frames and no speed is judged.
+- No two bursts have the same id, even to different homes or across a reset. So a report on an earlier burst is always a `CardFault`.
 - `enqueue` queues the frame at the size that you gave, unless the window is full.
 - `add_home` and `reset_home` give a new home with all of your settings. A reset hands back the missing frames, and ends any sitting out. Nothing else drops a frame, takes back an acknowledgment or changes a home's settings.
 - Every home with a missing frame is in the line, and never has more than 32 turns left to sit out.

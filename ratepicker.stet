@@ -57,8 +57,15 @@ fn Slot.is_busy(self) -> Bool { @home.missing().bits != 0 }
 const max_skipped_turns = 32
 
 // The homes that have frames to send are in a line, so idle ones add nothing to a turn's cost.
-pub type Driver { slots: List<Slot> = [], line: Line = Line() }
+pub type Driver {
+  slots: List<Slot> = [],
+  line: Line = Line(),
+  next_burst_id: Size = 0,  // The homes share one card, so their bursts share one run of ids.
+}
   claim @line.homes() == @slots.size
+
+  // Not even a reset lets an id be used again.
+  claim every pub method { @next_burst_id >= old @next_burst_id }
 
   // No home is stranded: each that has a frame is in the line, and is free to start a burst.
   claim every number, slot in @slots {
@@ -176,9 +183,15 @@ pub fn Driver.serve_next(edit self) -> Turn? fails CardFault uses Card {
   claim @slots.size == old @slots.size
   claim if Card.transmit never called { @has_homes_of(old self) }
 
+  // Each burst's id is higher than any before it, and a report that quotes another is refused.
+  claim every Card.transmit(_, burst) returned report {
+    old @next_burst_id <= burst.id < @next_burst_id and (fails or report.burst_id == burst.id)
+  }
+
   // The home that's served hears the card's report, and no other changes.
   claim every Card.transmit(id, _) returned report {
-    identical(@home(id), after_turn((old self).home(id), report)) and @changed_only(old self, id)
+    identical(@home(id), after_turn((old self).home(id), old @next_burst_id, report))
+      and @changed_only(old self, id)
   }
 
   claim every Card.transmit(_, burst) returned report {
@@ -227,7 +240,8 @@ pub fn Driver.serve_next(edit self) -> Turn? fails CardFault uses Card {
   proof backlog_is_bounded(self)
   id = HomeId.at(@slots, try @line.leave())
   edit slot = @slots[id]
-  burst = slot.home.start_burst() else panic("the home at the front has a frame to send")
+  burst = slot.home.start_burst(@next_burst_id) else panic("the home at the front has a frame")
+  @next_burst_id = burst.id + 1
   report = Card.transmit(id, burst)
   delivered = slot.home.finish_burst(report) catch reason {
     slot.home.cancel_burst()
@@ -246,7 +260,7 @@ pub fn Driver.serve_next(edit self) -> Turn? fails CardFault uses Card {
 fn Driver.advance_line(edit self) {
   claim terminates
   claim Line.leave.calls.size + @backlog() == (old self).backlog()
-  claim @has_homes_of(old self)
+  claim @has_homes_of(old self) and @next_burst_id == old @next_burst_id
   claim if @line.order.first() is some(number) {
     @slots[number].is_busy() and @slots[number].turns_to_skip == 0
   }
@@ -311,8 +325,8 @@ spec fn may_go_on_air(burst: Burst, home: Home) -> Bool {
 }
 
 // What one burst makes of a Home that's used directly. Only claims call this.
-fn after_turn(take home: Home, report: Report) -> Home {
-  _ = home.start_burst()
+fn after_turn(take home: Home, lowest_id: Size, report: Report) -> Home {
+  _ = home.start_burst(lowest_id)
   _ = home.finish_burst(report) catch _ { home.cancel_burst() }
   home
 }

@@ -149,7 +149,7 @@ test "a home that doesn't answer sits out more and more turns, until it does" {
   var driver = Driver()
   _ = driver.home_with(2)
   _ = driver.home_with(9)
-  for (burst_id, skipped) in [(0, 1), (1, 2)] {
+  for (burst_id, skipped) in [(0, 1), (3, 2)] {
     Card.transmit.answer_next(Report { burst_id, attempts: [2, 1, 1, 1], arrived: 0 })
     expect driver.serve_next().map(turn => Int(turn.home)) == 0
     for _ in 0..=skipped { expect driver.serve_next().map(turn => Int(turn.home)) == 1 }

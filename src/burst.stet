@@ -3,7 +3,7 @@ import ./rates { BurstBytes, Chain }
 import ./window { Frames }
 
 pub data Burst {
-  id: Size,  // Counts a home's bursts. The report has to quote it.
+  id: Size,  // Tells it from the card's earlier bursts. The report has to quote it.
   frames: Frames,
   bytes: BurstBytes,
   chain: Chain,

@@ -31,7 +31,8 @@ pub type Home {
   window: Window,
   learner: Learner = Learner(),
   prober: Prober,
-  sent_end: Size = 0,  // Every frame before this one has been in a burst, and no other has.
+  sent_end: Size = 0,       // Every frame before this one has been in a burst, and no other has.
+  next_burst_id: Size = 0,  // Every burst so far has had a lower id.
 }
   claim @window.size == @settings.window and @prober.share == @settings.probe_percent
   claim if @in_flight is some(burst) {
@@ -53,7 +54,10 @@ pub type Home {
   claim if @in_flight is some(burst) { @fits_time_limit(burst) }
 
   // No two bursts share an id, so a late report can't pass for the one on a newer burst.
-  claim if @in_flight is some(burst) { burst.id == @totals.bursts }
+  claim if @in_flight is some(burst) { burst.id + 1 == @next_burst_id }
+  claim every pub method except [start_burst] { @next_burst_id == old @next_burst_id }
+
+  // A burst is counted when it's finished or canceled.
   claim every pub method {
     @totals.bursts
       == old @totals.bursts + Int(old @in_flight is not none and @in_flight != old @in_flight)
@@ -135,12 +139,21 @@ pub fn Home.probes(self) -> Size { @prober.probes }
 pub fn Home.probe_airtime_ns(self) -> Airtime { @prober.spent_ns }
 
 // Builds the next burst for the card. Returns none if nothing is queued or a burst is in flight.
-pub fn Home.start_burst(edit self) -> Burst? {
+//
+// A Home never repeats an id, but it can't know which ids other Homes have used. So if it shares a
+// card with others, or has replaced one, pass one more than the last id that the card was given.
+pub fn Home.start_burst(edit self, lowest_id: Size = 0) -> Burst? {
   claim never allocates
   claim terminates
   claim (result is none) == (old @in_flight is not none or @missing().bits == 0)
   claim @missing() == (old self).missing() and @learner == old @learner
   claim if result is some(burst) { @in_flight == burst and burst.frames.has(@missing().first) }
+
+  claim if result is some(burst) {
+    burst.id == max(lowest_id, old @next_burst_id)
+  } else {
+    @next_burst_id == old @next_burst_id
+  }
 
   // It sends only missing frames, and none of them is a whole window ahead of any other.
   claim if result is some(burst) {
@@ -182,6 +195,7 @@ pub fn Home.start_burst(edit self) -> Burst? {
 
   if @in_flight is not none or @window.is_empty() { return none }
 
+  @next_burst_id = max(@next_burst_id, lowest_id)
   chain = @learner.chain()
   burst = if @totals.unanswered_run > 0 {
     // A home that has gone quiet gets one frame at a time, to waste little of the others' air.
@@ -194,13 +208,14 @@ pub fn Home.start_burst(edit self) -> Burst? {
   sent_end = max(@sent_end, burst.frames.first + burst.frames.bits.bit_width())
   @totals.resent += burst.frames.count() - (sent_end - @sent_end)
   @sent_end = sent_end
+  @next_burst_id += 1
   @in_flight = burst
   burst
 }
 
 // The burst is a run of the oldest missing frames, with none left out, and it keeps to the limit.
 spec fn Home.may_send(self, burst: Burst) -> Bool {
-  burst.id == @totals.bursts
+  burst.id == @next_burst_id
     and burst.frames.first == @window.start
     and burst.frames.has(@window.start)
     and (burst.frames.bits & ~@missing().bits) == 0
@@ -227,7 +242,7 @@ fn Home.fitted(self, chain: Chain, max_count: Int) -> Burst {
   chosen = @window.select(max_count, chain.capacity(limit_ns))
   proof any_frame_fits(chain, limit_ns)
   proof capacity_is_exact(chain, limit_ns, chosen.bytes)
-  Burst { id: @totals.bursts, frames: chosen.frames, bytes: chosen.bytes, chain }
+  Burst { id: @next_burst_id, frames: chosen.frames, bytes: chosen.bytes, chain }
 }
 
 // A probe gets a single try, so its cost is known in advance. Then it falls back on the usual

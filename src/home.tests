@@ -106,6 +106,16 @@ test "a burst that never went out judges no speed, and is offered again" {
   expect home.finish_burst(late) fails :not_in_flight
 }
 
+test "a burst's id is no lower than was asked for, and never one that the home has used" {
+  var home = clear_sky()
+  for (lowest_id, id) in [(0, 0), (7, 7), (7, 8), (0, 9), (11, 11)] {
+    expect home.start_burst(lowest_id)?.id == id
+    home.cancel_burst()
+  }
+
+  expect home.totals.bursts == 5
+}
+
 // Runs clean bursts until the home starts a probe, and returns that.
 fn Home.first_probe(edit self, size: FrameSize) -> Burst? {
   for _ in 0..100 {

@@ -44,7 +44,7 @@ ScriptedCard is Card {
   }
 }
 
-type Model { homes: List<Home>, line: List<Int> = [], sitting_out: List<Int> }
+type Model { homes: List<Home>, line: List<Int> = [], sitting_out: List<Int>, bursts: Size = 0 }
 
 // Takes homes from the line until one has its turn and something to send.
 fn Model.next_home(edit self) -> Int? {
@@ -71,7 +71,8 @@ fn Model.serve(edit self, edit driver: Driver, behavior: Behavior) {
   }
 
   edit home = @homes[which]
-  burst = home.start_burst() else panic("it has a frame to send")
+  burst = home.start_burst(@bursts) else panic("it has a frame to send")
+  @bursts += 1
   if behavior is :misreports {
     home.cancel_burst()
     with Card = edit card {
