@@ -116,6 +116,19 @@ test "a burst's id is no lower than was asked for, and never one that the home h
   expect home.totals.bursts == 5
 }
 
+test "a speed's past doesn't age while that speed is on the air" {
+  var home = Home(Settings { time_limit_us: 1_000_000, probe_percent: 0 })
+
+  // Each of these tries takes 185 ms, and there's no time between them.
+  for arrived in [u64.max_value(), 0] {
+    home.fill(2304)
+    expect home.started().frames.count() == 64
+    _ = home.report([1, 0, 0, 0], arrived)
+  }
+
+  expect home.estimate(:mcs0).success_percent() == 50
+}
+
 // Runs clean bursts until the home starts a probe, and returns that.
 fn Home.first_probe(edit self, size: FrameSize) -> Burst? {
   for _ in 0..100 {
