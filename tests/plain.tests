@@ -3,10 +3,21 @@ import ratepicker { Burst, FrameSize, Home, Percent, Rate, Report, Settings, Win
 
 data Frame { number: Int, size: Int, was_sent: Bool = false, is_acknowledged: Bool = false }
 
+// One speed's moving average, and the airtime that has gone to other speeds since its last try.
+data Average { mean: F64 = 0.0, weight: Int = 0, untried_ns: Int = 0 }
+
+fn Average.add(edit self, sent: Int, arrived: Int) {
+  for _ in 0..@untried_ns / 100_000_000 { @weight /= 2 }
+  @mean = (@mean * F64(@weight) + F64(arrived)) / F64(@weight + sent)
+  @weight = min(@weight + sent, 64)
+  @untried_ns = 0
+}
+
 type Books {
   frames: List<Frame> = [],
   sent: [Int; 8] = [0; 8],
   arrived: [Int; 8] = [0; 8],
+  averages: [Average; 8] = [Average {}; 8],
   resent: Int = 0,
   airtime_ns: Int = 0,
   probes: Int = 0,
@@ -56,6 +67,22 @@ fn Books.finish(edit self, frames: [Frame], tries: [Rate], arrived: [Int]) -> Li
   fresh = arrived.filter(number => not @frames[number].is_acknowledged)
   for number in fresh { @frames[number].is_acknowledged = true }
   fresh
+}
+
+// Each stage that was tried adds to its speed's average, while the other speeds wait.
+fn Books.judge(edit self, burst: Burst, frames: [Frame], attempts: [u8; 4], arrived: [Int]) {
+  for index, stage in burst.chain.stages {
+    tries = Int(attempts[index])
+    if tries == 0 { continue }
+    is_last = attempts[index + 1..].all(later => later == 0)
+    credit = frames.count(frame => is_last and arrived.has(frame.number))
+    @averages[Int(stage.rate)].add(tries * frames.size, credit)
+    for rate in Rate.all {
+      if rate != stage.rate {
+        @averages[Int(rate)].untried_ns += tries * try_ns(stage.rate, frames)
+      }
+    }
+  }
 }
 
 // The card makes some of the chain's tries, and reports whichever frames the noise doesn't hide. A
@@ -108,6 +135,7 @@ test "a home agrees with plain bookkeeping" (
 
     if is_possible {
       expect home.finish_burst(report).numbers().list() == books.finish(frames, tries, arrived)
+      books.judge(burst, frames, report.attempts, arrived)
     } else {
       expect home.finish_burst(report) fails :arrived_without_being_sent
       home.cancel_burst()
@@ -115,6 +143,13 @@ test "a home agrees with plain bookkeeping" (
 
     expect Rate.all.all(rate => home.estimate(rate).sent == books.sent[Int(rate)])
     expect Rate.all.all(rate => home.estimate(rate).arrived == books.arrived[Int(rate)])
+
+    // Each update rounds down by under one unit, and keeps at most 64/65 of the earlier error.
+    for rate in Rate.all {
+      mean = books.averages[Int(rate)].mean
+      expect (F64(home.estimate(rate).success) - mean * 65536.0).abs() <= 65.0
+    }
+
     expect home.totals.delivered == books.frames.count(frame => frame.is_acknowledged)
     expect home.totals.resent == books.resent and home.totals.airtime_ns == books.airtime_ns
     expect home.probe_airtime_ns() == books.probe_ns and home.probes() == books.probes
