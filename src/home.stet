@@ -316,11 +316,11 @@ pub fn Home.finish_burst(edit self, report: Report) -> Frames fails BadReport {
 
   if report_fault(burst, report, @sent_end) is some(fault) { fail fault }
 
+  learn(edit @learner, burst, report, @totals.airtime_ns)
   airtime_ns = burst.airtime_ns(report)
   @totals.bursts += 1
   @totals.airtime_ns += airtime_ns
   @prober.earn(airtime_ns)
-  learn(edit @learner, burst, report, @totals.airtime_ns)
   if report.arrived != 0 {
     @totals.unanswered_run = 0
   } else if was_tried(report) {
@@ -413,7 +413,7 @@ fn report_fault(burst: Burst, report: Report, sent_end: Size) -> BadReport? {
 }
 
 // Each try is blamed for the whole burst, except that the last is credited with what arrived.
-fn learn(edit learner: Learner, burst: Burst, report: Report, now_ns: Airtime) {
+fn learn(edit learner: Learner, burst: Burst, report: Report, start_ns: Airtime) {
   claim is_judged_by(burst, report, old learner, learner)
   claim every rate: Rate {
     if not was_tried_at(rate, burst, report) {
@@ -423,6 +423,7 @@ fn learn(edit learner: Learner, burst: Burst, report: Report, now_ns: Airtime) {
 
   last = report.attempts.find_last_where(attempts => attempts > 0) else return
   count = burst.frames.count()
+  var now_ns = start_ns
   for index, stage in burst.chain.stages {
     invariant every rate: Rate {
       learner.estimate(rate).sent
@@ -434,6 +435,8 @@ fn learn(edit learner: Learner, burst: Burst, report: Report, now_ns: Airtime) {
     attempts = Int(report.attempts[index])
     if attempts == 0 { continue }
     arrived = if index == last { burst.arrivals(report) } else { 0 }
-    learner.record(stage.rate, attempts * count, arrived, now_ns)
+    end_ns = now_ns + attempts * stage.rate.airtime_ns(burst.bytes)
+    learner.record(stage.rate, attempts * count, arrived, now_ns, end_ns)
+    now_ns = end_ns
   }
 }

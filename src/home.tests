@@ -11,7 +11,7 @@ fn Home.report(edit self, attempts: [u8; 4], arrived: u64) -> List<Int> {
 // A home with a full queue, which has seen every speed work. Its chain is mcs7, 6, 5 and 0.
 fn clear_sky(settings: Settings = Settings {}) -> Home {
   var home = Home(settings)
-  for rate in Rate.all { home.learner.record(rate, 100, 100, 0) }
+  for rate in Rate.all { home.learner.record(rate, 100, 100, 0, 0) }
   home.fill(1500)
   home
 }

@@ -26,7 +26,7 @@ pub type Estimate {
   pub readonly arrived: Size = 0,
   pub readonly success: Chance = 0,  // The moving average. It's 0 until the speed has been tried.
   weight: Weight = 0,
-  tried_at_ns: Airtime = 0,
+  untried_since_ns: Airtime = 0,
 }
   claim @arrived <= @sent and (@success == 0 or @arrived > 0)
 
@@ -35,14 +35,14 @@ Estimate is Equal
 pub fn Estimate.success_percent(self) -> Int { (Int(@success) * 100 + certain / 2) / certain }
 
 // The average weighs each frame alike, whether it came in a long burst or a short one.
-fn Estimate.record(edit self, sent: Trials, arrived: Size, now_ns: Airtime) {
-  require arrived <= sent, now_ns >= @tried_at_ns
+fn Estimate.record(edit self, sent: Trials, arrived: Size, start_ns: Airtime, end_ns: Airtime) {
+  require arrived <= sent, @untried_since_ns <= start_ns <= end_ns
 
-  half_lives = (now_ns - @tried_at_ns) / half_life_ns
+  half_lives = (start_ns - @untried_since_ns) / half_life_ns
   past = if half_lives < 32 { Int(@weight >> half_lives) } else { 0 }
   @success = u32((Int(@success) * past + arrived * certain) / (past + sent))
   @weight = u32(min(past + sent, max_weight))
-  @tried_at_ns = now_ns
+  @untried_since_ns = end_ns
   @sent += sent
   @arrived += arrived
 }
@@ -55,9 +55,17 @@ pub fn Learner.new() -> Learner { Learner {} }
 
 pub fn Learner.estimate(self, rate: Rate) -> Estimate { @estimates[Int(rate)] }
 
-// The clock is the home's own airtime, so it stands still while the home is idle.
-pub fn Learner.record(edit self, rate: Rate, sent: Trials, arrived: Size, now_ns: Airtime) {
-  @estimates[Int(rate)].record(sent, arrived, now_ns)
+// The times are when the tries began and ended. The clock is the home's own airtime, so it stands
+// still while the home is idle.
+pub fn Learner.record(
+  edit self,
+  rate: Rate,
+  sent: Trials,
+  arrived: Size,
+  start_ns: Airtime,
+  end_ns: Airtime,
+) {
+  @estimates[Int(rate)].record(sent, arrived, start_ns, end_ns)
 }
 
 // What a speed is expected to deliver, in units of 1/certain kbit/s.
