@@ -69,7 +69,7 @@ pub type Driver {
 
   // No home is stranded: each that has a frame is in the line, and is free to start a burst.
   claim every number, slot in @slots {
-    slot.home.in_flight is none and (not slot.is_busy() or @line.order.has(number))
+    slot.home.in_flight is none and (slot.home.missing().bits == 0 or @line.order.has(number))
   }
 
   // A home sits out only while it's silent and has frames waiting, and for 32 turns at most.
@@ -178,7 +178,7 @@ pub fn Driver.serve_next(edit self) -> Turn? fails CardFault uses Card {
 
   // There's one burst if any home has a frame to send, and otherwise none.
   claim Card.transmit.calls.size <= 1
-  claim (Card.transmit called) == (old @slots).any(slot => slot.is_busy())
+  claim (Card.transmit called) == (old @slots).any(slot => slot.home.missing().bits != 0)
   claim (Card.transmit called) == (fails or result is not none)
   claim @slots.size == old @slots.size
   claim if Card.transmit never called { @has_homes_of(old self) }

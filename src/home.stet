@@ -283,6 +283,11 @@ pub fn Home.finish_burst(edit self, report: Report) -> Frames fails BadReport {
 
   // The frames that leave the queue are just those in the bitmap, and the caller is told of each.
   claim if succeeds { delivers(report, result, before.missing(), @missing()) }
+  claim if succeeds {
+    every number: Int {
+      @is_acknowledged(number) == (before.is_acknowledged(number) or result.has(number))
+    }
+  }
 
   // A speed that wasn't tried is neither credited nor blamed.
   claim if before.in_flight is some(burst) {
@@ -292,7 +297,9 @@ pub fn Home.finish_burst(edit self, report: Report) -> Frames fails BadReport {
   }
 
   claim if succeeds and before.in_flight is some(burst) {
-    is_judged_by(burst, report, before.learner, @learner)
+    every rate: Rate {
+      is_judged_by(rate, burst, report, before.estimate(rate), @estimate(rate))
+    }
   }
 
   claim if succeeds and before.in_flight is some(burst) {
@@ -364,12 +371,15 @@ pub spec fn was_tried_at(rate: Rate, burst: Burst, report: Report) -> Bool {
 
 // Each speed is blamed for the whole burst on each of its tries, and only the speed of the last try
 // is credited, with the burst's own frames that arrived.
-spec fn is_judged_by(burst: Burst, report: Report, before: Learner, after: Learner) -> Bool {
-  every rate: Rate {
-    after.estimate(rate).sent == before.estimate(rate).sent + blame(rate, burst, report, 4)
-      and after.estimate(rate).arrived
-        == before.estimate(rate).arrived + credit(rate, burst, report, 4)
-  }
+spec fn is_judged_by(
+  rate: Rate,
+  burst: Burst,
+  report: Report,
+  before: Estimate,
+  after: Estimate,
+) -> Bool {
+  after.sent == before.sent + blame(rate, burst, report, 4)
+    and after.arrived == before.arrived + credit(rate, burst, report, 4)
 }
 
 // This and credit count just the first few stages, so that they can follow a loop over them.
@@ -414,7 +424,10 @@ fn report_fault(burst: Burst, report: Report, sent_end: Size) -> BadReport? {
 
 // Each try is blamed for the whole burst, except that the last is credited with what arrived.
 fn learn(edit learner: Learner, burst: Burst, report: Report, start_ns: Airtime) {
-  claim is_judged_by(burst, report, old learner, learner)
+  claim every rate: Rate {
+    is_judged_by(rate, burst, report, (old learner).estimate(rate), learner.estimate(rate))
+  }
+
   claim every rate: Rate {
     if not was_tried_at(rate, burst, report) {
       learner.estimate(rate) == (old learner).estimate(rate)

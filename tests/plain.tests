@@ -150,6 +150,10 @@ test "a home agrees with plain bookkeeping" (
       expect (F64(home.estimate(rate).success) - mean * 65536.0).abs() <= 65.0
     }
 
+    for number in frames[0].number - 1..=books.frames.size {
+      expect home.is_acknowledged(number) == (books.frames.get(number)?.is_acknowledged else false)
+    }
+
     expect home.totals.delivered == books.frames.count(frame => frame.is_acknowledged)
     expect home.totals.resent == books.resent and home.totals.airtime_ns == books.airtime_ns
     expect home.probe_airtime_ns() == books.probe_ns and home.probes() == books.probes
