@@ -29,7 +29,9 @@ fn main() {
 ```
 This prints `5000 frames delivered, now at 39000 kbit/s`. For three homes in a storm, build the demo with `stet build demo/main.stet -o tmp/demo`, and run `tmp/demo`.
 
-The driver holds only the sizes of frames. You keep the payloads, and a ring of 64 for each home, indexed by frame number, is always enough. For a real card, provide the `Card` port, whose one operation sends a `Burst` and returns a `Report` (src/burst.stet). If the card reports by interrupt, or you have your own scheduler, leave out the Driver and keep a `Home` for each neighbor: call `enqueue`, `start_burst`, and then `finish_burst` or `cancel_burst`. Pass `start_burst` one more than the id of the last burst that the card was given, as the Driver does. Otherwise each Home numbers its bursts from 0, and could take a late report on another's burst for its own.
+The driver holds only the sizes of frames. You keep the payloads, and a ring of 64 for each home, indexed by frame number, is always enough. For a real card, provide the `Card` port, whose one operation sends a `Burst` and returns a `Report` (src/burst.stet). It may poll the card, but the compiler won't let it sleep or wait for I/O.
+
+If the card reports by interrupt, or you have your own scheduler, leave out the Driver and keep a `Home` for each neighbor: call `enqueue`, `start_burst`, and then `finish_burst` or `cancel_burst`. Pass `start_burst` one more than the id of the last burst that the card was given, as the Driver does. Otherwise each Home numbers its bursts from 0, and could take a late report on another's burst for its own.
 
 | Setting | Default | Meaning |
 |-|-|-|
@@ -61,7 +63,7 @@ If each call has a deadline, allow for that, or schedule `Home`s yourself. A bur
 These hold whatever the card reports. Airtime means the package's own formula: 300 us a try, plus the bytes at the speed, with 40 bytes of framing for each frame.
 
 **For each `Home`, alone or in a Driver:**
-- A report blames each speed for the whole burst on each of its tries, and credits only the last try's speed, with the burst's frames that arrived. It leaves the statistics of every speed that it didn't try exactly as they were, and nothing but a report changes them.
+- In the counts of frames sent and arrived, a report blames each speed for the whole burst on each of its tries, and credits only the last try's speed, with the burst's frames that arrived. It leaves the statistics of every speed that it didn't try exactly as they were, and nothing but a report changes them.
 - Every retry chain ends with a try at the most robust speed.
 - Each probe's one try is charged in full before it's sent, and the charges never exceed the share of the airtime that the card has reported. Every other try is at the most robust speed, or at one that has been credited with a frame.
 - A burst has only missing frames, always including the oldest, and none is a whole window ahead of that one. There's a burst whenever a frame is missing and none is in flight.
@@ -87,7 +89,9 @@ These hold whatever the card reports. Airtime means the package's own formula: 3
 - They're about calls that return, and don't rule out a panic. See the last section.
 
 ## What's only tested
-- The choice of speeds. The chain is compared with sorting the speeds, and the moving average with one in floating point. On the simulated card it delivers over 70% of what the best single speed would with no overhead, on steady links and within two seconds of a change in the weather. It hasn't been run on real hardware.
+- The choice of speeds. The chain is compared with sorting the speeds, and the moving averages with ones in floating point. It hasn't been run on real hardware.
+- How much it delivers. On the simulated card, with the default settings and a full queue of 1,500-byte frames, that's over 70% of what the best single speed would with no overhead, on steady links and within two seconds of a change in the weather. Shorter bursts get less, since each try costs 300 us: as little as 68% at the shortest time limit, 37% with one frame queued at a time, and 33% with a full queue of 60-byte frames.
+- That a bitmap is accepted when it also acknowledges frames of earlier bursts.
 - That probes do get sent and at which speeds, and that a burst is as long as it could be.
 - The counts of delivered and resent frames and of probes, and the reason that's given for a refused report.
 - The Driver's order of turns, including how many a silent home sits out, and so that every busy home gets one. It's compared with a plain list of Homes, with a card that answers, is silent or misreports.
