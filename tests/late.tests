@@ -1,5 +1,5 @@
 // A card that gives its reports late, or more than once.
-import ratepicker { Burst, Card, CardFault, Driver, HomeId, Rate, Report, Settings }
+import ratepicker { Burst, Card, CardFault, Driver, Home, HomeId, Rate, Report, Settings }
 
 const home_count = 3
 
@@ -13,7 +13,7 @@ type RepeatingCard { reports: List<Report> = [], repeats: Int? = none }
 
 RepeatingCard is Card {
   fn transmit(edit self, _home: HomeId, burst: Burst) -> Report {
-    @reports.push(Report { burst_id: burst.id, attempts: [1, 0, 0, 0], arrived: 1 })
+    @reports.push(first_arrived(burst))
     @reports[@repeats.take() else (@reports.size - 1)]
   }
 }
@@ -43,4 +43,30 @@ test "a report on any earlier burst delivers no frame and judges no speed" (step
       }
     }
   }
+}
+
+// The report that a burst's oldest frame arrived on the first try.
+fn first_arrived(burst: Burst) -> Report {
+  Report { burst_id: burst.id, attempts: [1, 0, 0, 0], arrived: 1 }
+}
+
+fn home_with_a_frame() -> Home {
+  var home = Home()
+  _ = home.enqueue(100)
+  home
+}
+
+test "a Home refuses the report on a neighbor's burst, or on one of the Home that it replaced" {
+  var homes = [home_with_a_frame(), home_with_a_frame()]
+  canceled = homes[0].start_burst() else panic("it has a frame to send")
+  homes[0].cancel_burst()
+
+  is_replaced = each(false, true)
+  if is_replaced { homes[0] = home_with_a_frame() }
+  edit home = homes[if is_replaced { 0 } else { 1 }]
+  own = home.start_burst() else panic("it has a frame to send")
+  expect home.finish_burst(first_arrived(canceled)) fails :not_in_flight
+  expect home.missing().numbers().list() == [0]
+  expect Rate.all.all(rate => home.estimate(rate) == Home().estimate(rate))
+  expect home.finish_burst(first_arrived(own)).numbers().list() == [0]
 }
