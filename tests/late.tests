@@ -70,3 +70,45 @@ test "a Home refuses the report on a neighbor's burst, or on one of the Home tha
   expect Rate.all.all(rate => home.estimate(rate) == Home().estimate(rate))
   expect home.finish_burst(first_arrived(own)).numbers().list() == [0]
 }
+
+// In `hear`, a Home is handed the report on any of the card's bursts so far, whoever that was for.
+type HomeStep = start(Which) | cancel(Which) | replace(Which) | hear(Which, u8)
+
+test "among Homes that share a card, a report counts only for its own burst" (
+  steps: List<HomeStep>,
+) {
+  var homes = List.filled(home_count, Home()), reports = List<Report>()
+
+  // Where the report on each Home's burst in flight is in that list. This doesn't go by ids.
+  var awaited = List<Int?>.filled(home_count, none)
+  for step in steps {
+    match step {
+      :start(which) => {
+        _ = homes[which].enqueue(100)
+        burst = homes[which].start_burst() else continue
+        awaited[which] = reports.size
+        reports.push(first_arrived(burst))
+      }
+      :cancel(which) => {
+        homes[which].cancel_burst()
+        awaited[which] = none
+      }
+      :replace(which) => {
+        homes[which] = Home()
+        awaited[which] = none
+      }
+      :hear(which, pick) => {
+        if reports.is_empty() { continue }
+        at = Int(pick) % reports.size
+        before = homes[which]
+        if awaited[which] == at {
+          expect homes[which].finish_burst(reports[at]).numbers().list() == [before.missing().first]
+          awaited[which] = none
+        } else {
+          expect homes[which].finish_burst(reports[at]) fails :not_in_flight
+          expect homes[which] == before
+        }
+      }
+    }
+  }
+}
