@@ -5,7 +5,6 @@
 - **Does "constant work per frame" have to hold for every call?** Here it holds on average, for each time that a frame is sent. One call of `serve_next` may pass over each silent home 32 times, which README.md puts in numbers. A bound for every call would need another way to schedule silent homes, and would change the order of turns.
 - **Should the choice of speed allow for the sizes of frames and bursts?** Here speeds are ranked by success times bit rate, which ignores each try's 300 us and counts all frames alike. Small frames then make a fast speed look good. On a weak link where one frame in ten has 1,500 bytes and the rest 60, it delivered about half of what the best fixed speed is calculated to. Averages for each class of size could help, at the cost of more state and more probing.
 - **Does a real card need to wait?** `Card.transmit` can only poll, so a card that blocks has to be driven through `Home`s. Declaring it with `within` would allow waiting, but would change every provider, and the Driver would need a rule for a timeout.
-- **Should `start_burst` insist on an id?** It's optional, so that a lone Home stays simple. A caller that shares a card among Homes and leaves it out can lose frames to a late report.
 - **Will a program have several Drivers?** One is assumed for each card, for the card's whole life. Each numbers its homes and bursts from 0, so it can't tell another Driver's `HomeId` or report from its own.
 - **Is a frame ever given up on?** The spec doesn't say, and its card has no way to tell a receiver to skip a frame. So a frame is resent until it's acknowledged, or until the caller resets its home.
 - **Which speeds does the card have?** The spec doesn't list them. These are the eight of single-stream 802.11n, from 6.5 to 65 Mbit/s, and the slowest is taken to be the most robust.
@@ -20,7 +19,7 @@
 7. No frame is lost: it stays queued until the home acknowledges it, or the caller resets the home.
 8. The caller is told of just the frames that left a queue, and whose they were, since it frees their payloads.
 9. The work for each burst is bounded on average, however many homes there are, and only adding a home allocates.
-10. A report on one burst is never taken for another's, whichever home it was for.
+10. A report on one burst never frees a frame or judges a speed for another burst on that card, with a Driver or without one. So no burst starts without the card's one numbering of bursts.
 
 ## Other rules
 - A frame's payload is 1 to 2,304 bytes. Frames are numbered from 0 for each home, and numbers never wrap.

@@ -31,7 +31,34 @@ This prints `5000 frames delivered, now at 39000 kbit/s`. For three homes in a s
 
 The driver holds only the sizes of frames. You keep the payloads, and a ring of 64 for each home, indexed by frame number, is always enough. For a real card, provide the `Card` port, whose one operation sends a `Burst` and returns a `Report` (src/burst.stet). It may poll the card, but the compiler won't let it sleep or wait for I/O.
 
-If the card reports by interrupt, or you have your own scheduler, leave out the Driver and keep a `Home` for each neighbor: call `enqueue`, `start_burst`, and then `finish_burst` or `cancel_burst`. Pass `start_burst` one more than the id of the last burst that the card was given, as the Driver does. Otherwise each Home numbers its bursts from 0, and could take a late report on another's burst for its own.
+If the card reports by interrupt or has to wait, or you have your own scheduler, leave out the Driver and keep a `Home` for each neighbor: call `enqueue`, `start_burst`, and then `finish_burst` or `cancel_burst`. A report names its burst only by id, so **make one `BurstIds` for the card**, and keep it for as long as the card, even when you replace a Home. No burst can start without one, and it can't be copied.
+
+```stet
+import village/ratepicker { BurstIds, Home, Report }
+
+fn main() {
+  var ids = BurstIds(), school = Home(), clinic = Home()
+  _ = school.enqueue(1500)
+  _ = clinic.enqueue(1500)
+
+  // The school's burst times out, and the clinic gets the card.
+  first = school.start_burst(edit ids) else panic("the school has a frame")
+  school.cancel_burst()
+  second = clinic.start_burst(edit ids) else panic("the clinic has a frame")
+
+  // The card then reports on both.
+  for burst in [first, second] {
+    report = Report { burst_id: burst.id, attempts: [1, 0, 0, 0], arrived: 1 }
+    delivered = clinic.finish_burst(report) catch reason {
+      Console.print("refused: {reason}")
+      continue
+    }
+
+    Console.print("the clinic got frames {delivered.numbers().list()}")
+  }
+}
+```
+This prints `refused: the report isn't about the burst that's in flight`, and then `the clinic got frames [0]`.
 
 | Setting | Default | Meaning |
 |-|-|-|
@@ -69,7 +96,8 @@ These hold whatever the card reports. Airtime means the package's own formula: 3
 - A burst has only missing frames, always including the oldest, and none is a whole window ahead of that one. There's a burst whenever a frame is missing and none is in flight.
 - A burst's length is the sum of its frames', at the sizes that they were queued with. It keeps to the time limit even with every retry, and so does the airtime of any report that's accepted.
 - Just the frames in an accepted bitmap leave the queue, the caller is told of each, and they stay acknowledged. No frame leaves before it has been in a burst. `numbers()` gives each frame of a bitmap once, lowest first.
-- A report is accepted if it has a try at the first stage, and keeps to its burst's chain and frames. One that quotes an earlier burst of the same Home never is. A refused report changes nothing.
+- A report is accepted if it has a try at the first stage, and keeps to its burst's chain and frames. One that quotes another id never is. A refused report changes nothing.
+- Each burst's id is higher than any before it from the same Home or the same `BurstIds`. So among Homes that share one, a report on one burst is never accepted for another.
 - `enqueue`, `start_burst` and `finish_burst` never allocate, and always end.
 
 **For the Driver:**
@@ -84,6 +112,7 @@ These hold whatever the card reports. Airtime means the package's own formula: 3
 
 **Where the proofs stop:**
 - They believe the card. A bitmap that wrongly names a frame that was sent will lose it, and a card that makes more tries than it reports can overrun the time limit.
+- They take for granted that a card has one numbering: either one Driver or one `BurstIds`. Nothing stops you from making a second for the same card, and its ids would repeat the first's.
 - They take for granted that your card doesn't itself call a Home or the Card port.
 - They count steps of the line, and not time. That a step and a burst each take bounded time is only measured.
 - They're about calls that return, and don't rule out a panic. See the last section.

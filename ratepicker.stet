@@ -2,7 +2,7 @@
 // chains, and resends only the missing parts of a burst.
 //
 // A Driver serves many homes in turn, through the Card port. If your card reports by interrupt, or
-// you have a scheduler of your own, use a Home for each neighbor directly.
+// you have a scheduler of your own, use a Home for each neighbor and one BurstIds for the card.
 
 pub module
 
@@ -25,6 +25,7 @@ pub type BurstBytes = rates.BurstBytes
 pub type Chance = learner.Chance
 
 pub type Home = homes.Home
+pub type BurstIds = homes.BurstIds
 pub type Settings = homes.Settings
 pub type Totals = homes.Totals
 pub type TimeLimit = homes.TimeLimit
@@ -60,7 +61,8 @@ const max_skipped_turns = 32
 pub type Driver {
   slots: List<Slot> = [],
   line: Line = Line(),
-  next_burst_id: Size = 0,  // The homes share one card, so their bursts share one run of ids.
+  // The card's numbering of bursts. It's kept as a number so that a Driver can be copied.
+  next_burst_id: Size = 0,
 }
   claim @line.homes() == @slots.size
 
@@ -240,7 +242,8 @@ pub fn Driver.serve_next(edit self) -> Turn? fails CardFault uses Card {
   proof backlog_is_bounded(self)
   id = HomeId.at(@slots, try @line.leave())
   edit slot = @slots[id]
-  burst = slot.home.start_burst(@next_burst_id) else panic("the home at the front has a frame")
+  var ids = homes.ids_from(@next_burst_id)
+  burst = slot.home.start_burst(edit ids) else panic("the home at the front has a frame")
   @next_burst_id = burst.id + 1
   report = Card.transmit(id, burst)
   delivered = slot.home.finish_burst(report) catch reason {
@@ -325,8 +328,9 @@ spec fn may_go_on_air(burst: Burst, home: Home) -> Bool {
 }
 
 // What one burst makes of a Home that's used directly. Only claims call this.
-fn after_turn(take home: Home, lowest_id: Size, report: Report) -> Home {
-  _ = home.start_burst(lowest_id)
+fn after_turn(take home: Home, next_burst_id: Size, report: Report) -> Home {
+  var ids = homes.ids_from(next_burst_id)
+  _ = home.start_burst(edit ids)
   _ = home.finish_burst(report) catch _ { home.cancel_burst() }
   home
 }

@@ -1,9 +1,9 @@
-import ./ratepicker { Driver, Home }
+import ./ratepicker { BurstIds, Driver, Home }
 
 fn burst_of(frames: Int) -> Burst {
-  var home = Home()
+  var home = Home(), ids = BurstIds()
   for _ in 0..frames { _ = home.enqueue(100) }
-  home.start_burst() else panic("there's a frame to send")
+  home.start_burst(edit ids) else panic("there's a frame to send")
 }
 
 test "the card catches a resend of an acknowledged frame" {

@@ -24,6 +24,15 @@ pub data Totals {
   airtime_ns: Airtime = 0,
 }
 
+// A card's one numbering of its bursts, which all of its Homes draw on. Keep it for as long as the
+// card, since a report names its burst only by id. It's unique, as a copy would repeat its ids.
+pub unique type BurstIds { next: Size }
+
+pub fn BurstIds.new() -> BurstIds { ids_from(0) }
+
+// Carries on a numbering. Only a Driver needs this, so the package's users can't call it.
+pub fn ids_from(next: Size) -> BurstIds { BurstIds { next } }
+
 pub type Home {
   pub readonly settings: Settings,
   pub readonly totals: Totals = Totals {},
@@ -140,19 +149,19 @@ pub fn Home.probe_airtime_ns(self) -> Airtime { @prober.spent_ns }
 
 // Builds the next burst for the card. Returns none if nothing is queued or a burst is in flight.
 //
-// A Home never repeats an id, but it can't know which ids other Homes have used. So if it shares a
-// card with others, or has replaced one, pass one more than the last id that the card was given.
-pub fn Home.start_burst(edit self, lowest_id: Size = 0) -> Burst? {
+// `ids` is the card's numbering, so pass the same one for every Home that uses that card.
+pub fn Home.start_burst(edit self, edit ids: BurstIds) -> Burst? {
   claim never allocates
   claim terminates
   claim (result is none) == (old @in_flight is not none or @missing().bits == 0)
   claim @missing() == (old self).missing() and @learner == old @learner
   claim if result is some(burst) { @in_flight == burst and burst.frames.has(@missing().first) }
 
+  // Its id is higher than any that the card's numbering has given, or that this Home has used.
   claim if result is some(burst) {
-    burst.id == max(lowest_id, old @next_burst_id)
+    burst.id == max(old ids.next, old @next_burst_id) and ids.next == burst.id + 1
   } else {
-    @next_burst_id == old @next_burst_id
+    @next_burst_id == old @next_burst_id and ids.next == old ids.next
   }
 
   // It sends only missing frames, and none of them is a whole window ahead of any other.
@@ -195,7 +204,7 @@ pub fn Home.start_burst(edit self, lowest_id: Size = 0) -> Burst? {
 
   if @in_flight is not none or @window.is_empty() { return none }
 
-  @next_burst_id = max(@next_burst_id, lowest_id)
+  @next_burst_id = max(@next_burst_id, ids.next)
   chain = @learner.chain()
   burst = if @totals.unanswered_run > 0 {
     // A home that has gone quiet gets one frame at a time, to waste little of the others' air.
@@ -209,6 +218,7 @@ pub fn Home.start_burst(edit self, lowest_id: Size = 0) -> Burst? {
   @totals.resent += burst.frames.count() - (sent_end - @sent_end)
   @sent_end = sent_end
   @next_burst_id += 1
+  ids.next = @next_burst_id
   @in_flight = burst
   burst
 }

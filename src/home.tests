@@ -2,7 +2,13 @@ fn Home.fill(edit self, size: FrameSize) {
   while @enqueue(size) is not none {}
 }
 
-fn Home.started(edit self) -> Burst { @start_burst() else panic("there's a frame to send") }
+// The home has its card to itself, so the card's bursts so far are its own.
+fn Home.start_alone(edit self) -> Burst? {
+  var ids = ids_from(@totals.bursts)
+  @start_burst(edit ids)
+}
+
+fn Home.started(edit self) -> Burst { @start_alone() else panic("there's a frame to send") }
 
 fn Home.report(edit self, attempts: [u8; 4], arrived: u64) -> List<Int> {
   @finish_burst(Report { burst_id: @totals.bursts, attempts, arrived }).numbers().list()
@@ -24,11 +30,11 @@ expect Settings {} == Settings { window: 64, time_limit_us: 50_000, probe_percen
 
 test "there's one burst at a time, and none without a frame" {
   var home = Home()
-  expect home.start_burst() is none
+  expect home.start_alone() is none
   expect home.enqueue(100) == 0
   expect home.started().chain.stages.all(stage => stage.rate == :mcs0)
   expect home.enqueue(100) == 1
-  expect home.start_burst() is none
+  expect home.start_alone() is none
   expect home.report([1, 0, 0, 0], 1) == [0]
   expect home.started().frames.numbers().list() == [1]
 }
@@ -106,10 +112,11 @@ test "a burst that never went out judges no speed, and is offered again" {
   expect home.finish_burst(late) fails :not_in_flight
 }
 
-test "a burst's id is no lower than was asked for, and never one that the home has used" {
+test "a burst's id is no lower than the card's next, and never one that the home has used" {
   var home = clear_sky()
-  for (lowest_id, id) in [(0, 0), (7, 7), (7, 8), (0, 9), (11, 11)] {
-    expect home.start_burst(lowest_id)?.id == id
+  for (next, id) in [(0, 0), (7, 7), (7, 8), (0, 9), (11, 11)] {
+    var ids = ids_from(next)
+    expect home.start_burst(edit ids)?.id == id and ids.next == id + 1
     home.cancel_burst()
   }
 

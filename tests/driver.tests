@@ -1,7 +1,8 @@
 // A Driver against a plain list of Homes that take turns as NOTES.md says, with a card that says
 // anything. plain.tests checks the Homes themselves.
 import ratepicker {
-  Burst, Card, CardFault, Driver, FrameSize, Home, HomeId, Percent, Report, Settings, WindowSize,
+  Burst, BurstIds, Card, CardFault, Driver, FrameSize, Home, HomeId, Percent, Report, Settings,
+  WindowSize,
 }
 
 const home_count = 3
@@ -44,7 +45,12 @@ ScriptedCard is Card {
   }
 }
 
-type Model { homes: List<Home>, line: List<Int> = [], sitting_out: List<Int>, bursts: Size = 0 }
+type Model {
+  homes: List<Home>,
+  line: List<Int> = [],
+  sitting_out: List<Int>,
+  ids: BurstIds = BurstIds(),
+}
 
 // Takes homes from the line until one has its turn and something to send.
 fn Model.next_home(edit self) -> Int? {
@@ -71,8 +77,7 @@ fn Model.serve(edit self, edit driver: Driver, behavior: Behavior) {
   }
 
   edit home = @homes[which]
-  burst = home.start_burst(@bursts) else panic("it has a frame to send")
-  @bursts += 1
+  burst = home.start_burst(edit @ids) else panic("it has a frame to send")
   if behavior is :misreports {
     home.cancel_burst()
     with Card = edit card {

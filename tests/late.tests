@@ -1,5 +1,5 @@
 // A card that gives its reports late, or more than once.
-import ratepicker { Burst, Card, CardFault, Driver, Home, HomeId, Rate, Report, Settings }
+import ratepicker { Burst, BurstIds, Card, CardFault, Driver, Home, HomeId, Rate, Report, Settings }
 
 const home_count = 3
 
@@ -57,14 +57,14 @@ fn home_with_a_frame() -> Home {
 }
 
 test "a Home refuses the report on a neighbor's burst, or on one of the Home that it replaced" {
-  var homes = [home_with_a_frame(), home_with_a_frame()]
-  canceled = homes[0].start_burst() else panic("it has a frame to send")
+  var homes = [home_with_a_frame(), home_with_a_frame()], ids = BurstIds()
+  canceled = homes[0].start_burst(edit ids) else panic("it has a frame to send")
   homes[0].cancel_burst()
 
   is_replaced = each(false, true)
   if is_replaced { homes[0] = home_with_a_frame() }
   edit home = homes[if is_replaced { 0 } else { 1 }]
-  own = home.start_burst() else panic("it has a frame to send")
+  own = home.start_burst(edit ids) else panic("it has a frame to send")
   expect home.finish_burst(first_arrived(canceled)) fails :not_in_flight
   expect home.missing().numbers().list() == [0]
   expect Rate.all.all(rate => home.estimate(rate) == Home().estimate(rate))
@@ -77,7 +77,7 @@ type HomeStep = start(Which) | cancel(Which) | replace(Which) | hear(Which, u8)
 test "among Homes that share a card, a report counts only for its own burst" (
   steps: List<HomeStep>,
 ) {
-  var homes = List.filled(home_count, Home()), reports = List<Report>()
+  var homes = List.filled(home_count, Home()), ids = BurstIds(), reports = List<Report>()
 
   // Where the report on each Home's burst in flight is in that list. This doesn't go by ids.
   var awaited = List<Int?>.filled(home_count, none)
@@ -85,7 +85,7 @@ test "among Homes that share a card, a report counts only for its own burst" (
     match step {
       :start(which) => {
         _ = homes[which].enqueue(100)
-        burst = homes[which].start_burst() else continue
+        burst = homes[which].start_burst(edit ids) else continue
         awaited[which] = reports.size
         reports.push(first_arrived(burst))
       }

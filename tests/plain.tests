@@ -1,5 +1,5 @@
 // A Home against plain bookkeeping that's written from the spec, with a card that says anything.
-import ratepicker { Burst, FrameSize, Home, Percent, Rate, Report, Settings, WindowSize }
+import ratepicker { Burst, BurstIds, FrameSize, Home, Percent, Rate, Report, Settings, WindowSize }
 
 data Frame { number: Int, size: Int, was_sent: Bool = false, is_acknowledged: Bool = false }
 
@@ -96,7 +96,7 @@ test "a home agrees with plain bookkeeping" (
   rounds: List<Round>,
 ) {
   settings = Settings { window, time_limit_us: 16_000 + 4 * u32(extra_us), probe_percent }
-  var home = Home(settings), books = Books {}
+  var home = Home(settings), ids = BurstIds(), books = Books {}
 
   // Going through the rounds several times gives the home long enough to probe and change speed.
   for round in rounds + rounds + rounds {
@@ -108,7 +108,7 @@ test "a home agrees with plain bookkeeping" (
       books.frames.push(Frame { number, size: round.size })
     }
 
-    burst = home.start_burst() else {
+    burst = home.start_burst(edit ids) else {
       expect books.missing().is_empty()
       continue
     }
