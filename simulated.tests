@@ -1,4 +1,4 @@
-import ./ratepicker { BurstIds, Driver, Home, Settings }
+import ./ratepicker { BurstIds, Driver, FrameSize, Home, Settings }
 
 fn burst_of(frames: Int) -> Burst {
   var home = Home(), ids = BurstIds()
@@ -50,4 +50,41 @@ test "a large frame among small ones is lost more often than they are" {
 
   expect 4800 <= large <= 5200
   expect 9400 <= small <= 9700
+}
+
+// The frames that went before put these at any place in the home's ring, and vary their speed.
+test "each frame of any burst arrives as often as its own length says" (
+  earlier: u8,
+  sizes: [FrameSize; 6],
+  margin: u8,
+) {
+  var driver = Driver(), card = SimulatedCard(1), home = Home(), ids = BurstIds()
+  id = driver.add_home()
+  card.connect(id, Link { snr_db: 60.0, answer_loss: 0.0 })
+  for _ in 0..earlier {
+    _ = home.enqueue(1500)
+    _ = home.finish_burst(
+      card.transmit(id, home.start_burst(edit ids) else panic("it has a frame"))
+    )
+  }
+
+  for size in sizes { _ = home.enqueue(size) }
+  burst = home.start_burst(edit ids) else panic("it has frames")
+  rate = burst.chain.stages[0].rate
+  link = Link { snr_db: threshold_db(rate) + F64(margin % 5) - 2.0, answer_loss: 0.0 }
+  card.set_link(id, link)
+
+  // With no answers lost, there's a second try only if no frame arrived on the first.
+  var arrivals = [0; 6]
+  for seed in 0..1000 {
+    var trial = SimulatedCard { ..card, rng: random.new(seed) }
+    report = trial.transmit(id, burst)
+    if report.attempts != [1, 0, 0, 0] { continue }
+    for at in 0..6 { arrivals[at] += Int((report.arrived >> at) & 1) }
+  }
+
+  // 80 is five standard deviations, at the most uncertain chance.
+  for at in 0..burst.frames.count() {
+    expect (F64(arrivals[at]) - 1000.0 * link.chance(rate, Int(sizes[at]) + 40)).abs() < 80.0
+  }
 }
