@@ -34,4 +34,4 @@
 - A bitmap may acknowledge frames of earlier bursts. A report is refused if it's about another burst, has more attempts than the chain allowed, or acknowledges a frame that wasn't sent. The Driver then cancels the burst, keeps its frames and fails with `CardFault`.
 - Busy homes take turns, a burst at a time. After an unanswered burst, a home gets one frame a burst and no probes until it answers. It also sits out one turn for each unanswered burst in a row, up to 32, which costs no airtime if no other home is busy.
 - Resetting a home drops its queue, which is handed back, along with its statistics and all that was learned. Its receiver has to start again too.
-- The simulated card loses each frame of a burst as if it had the burst's average size, so it's too kind to a large frame among small ones.
+- The simulated card loses each frame by its own length on the air, with the chance that `Link.chance` gives.

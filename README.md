@@ -29,7 +29,7 @@ fn main() {
 ```
 This prints `5000 frames delivered, now at 39000 kbit/s`. For three homes in a storm, build the demo with `stet build demo/main.stet -o tmp/demo`, and run `tmp/demo`.
 
-The driver holds only the sizes of frames. You keep the payloads, and a ring of 64 for each home, indexed by frame number, is always enough. For a real card, provide the `Card` port, whose one operation sends a `Burst` and returns a `Report` (src/burst.stet). It may poll the card, but the compiler won't let it sleep or wait for I/O.
+The driver holds only the sizes of frames. You keep the payloads, and a ring of 64 for each home, indexed by frame number, is always enough. For a real card, provide the `Card` port, whose one operation sends a `Burst` and returns a `Report` (src/burst.stet). `burst.frame_bytes(number)` is a frame's length on the air. The operation may poll the card, but the compiler won't let it sleep or wait for I/O.
 
 If the card reports by interrupt or has to wait, or you have your own scheduler, leave out the Driver and keep a `Home` for each neighbor: call `enqueue`, `start_burst`, and then `finish_burst` or `cancel_burst`. A report names its burst only by id, so **make one `BurstIds` for the card**, and keep it for as long as the card, even when you replace a Home. No burst can start without one, and it can't be copied.
 
@@ -94,7 +94,7 @@ These hold whatever the card reports. Airtime means the package's own formula: 3
 - Every retry chain ends with a try at the most robust speed.
 - Each probe's one try is charged in full before it's sent, and the charges never exceed the share of the airtime that the card has reported. Every other try is at the most robust speed, or at one that has been credited with a frame.
 - A burst has only missing frames, always including the oldest, and none is a whole window ahead of that one. There's a burst whenever a frame is missing and none is in flight.
-- A burst's length is the sum of its frames', at the sizes that they were queued with. It keeps to the time limit even with every retry, and so does the airtime of any report that's accepted.
+- A burst gives each frame's length, at the size that it was queued with, and its own length is their sum. It keeps to the time limit even with every retry, and so does the airtime of any report that's accepted.
 - Just the frames in an accepted bitmap leave the queue, the caller is told of each, and they stay acknowledged. No frame leaves before it has been in a burst. `numbers()` gives each frame of a bitmap once, lowest first.
 - A report is accepted if it has a try at the first stage, and keeps to its burst's chain and frames. One that quotes another id never is. A refused report changes nothing.
 - Each burst's id is higher than any before it from the same Home or the same `BurstIds`. So among Homes that share one, a report on one burst is never accepted for another.

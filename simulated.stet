@@ -79,10 +79,9 @@ fn Neighbor.breach(self, burst: Burst) -> Breach? {
 
 // Sends the burst once, and returns whether it was answered. A home answers if it heard any frame.
 fn Neighbor.try_once(edit self, burst: Burst, rate: Rate, edit rng: random.Rng) -> Bool {
-  chance = @link.chance(rate, burst.bytes / burst.frames.count())
   var heard = false
   for number in burst.frames.numbers() {
-    if rng.chance(chance) {
+    if rng.chance(@link.chance(rate, burst.frame_bytes(number))) {
       @receiver.accept(number)
       heard = true
     }

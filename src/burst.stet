@@ -1,10 +1,11 @@
 // What the driver hands to the card, and what the card hands back.
-import ./rates { BurstBytes, Chain }
+import ./rates { BurstBytes, Chain, FrameSize, framing_bytes, max_frames }
 import ./window { Frames }
 
 pub data Burst {
   id: Size,  // Tells it from the card's earlier bursts. The report has to quote it.
   frames: Frames,
+  sizes: [FrameSize; max_frames],  // Indexed by a frame's number, modulo 64.
   bytes: BurstBytes,
   chain: Chain,
   is_probe: Bool = false,  // Whether the chain's first stage is an experiment.
@@ -37,6 +38,11 @@ pub spec fn Burst.matches(self, report: Report) -> Bool {
     and (every index in 0..4 { report.attempts[index] <= @chain.stages[index].tries })
     and report.attempts[0] > 0
     and (report.arrived & ~@frames.bits) == 0
+}
+
+// The length on the air of one of the burst's frames, including its framing.
+pub fn Burst.frame_bytes(self, number: Int) -> Int {
+  Int(@sizes[number.floor_mod(max_frames)]) + framing_bytes
 }
 
 // How long the burst held the air.

@@ -180,6 +180,13 @@ pub fn Home.start_burst(edit self, edit ids: BurstIds) -> Burst? {
       == ((old self).was_sent(number) or (result is some(burst) and burst.frames.has(number)))
   }
 
+  // The card is told each frame's own length.
+  claim if result is some(burst) {
+    every number: Int {
+      if burst.frames.has(number) { burst.frame_bytes(number) == @size_of(number) + 40 }
+    }
+  }
+
   // Its length is the sum of its frames', and at that length even every retry fits the time limit.
   claim if result is some(burst) {
     burst.bytes == @length_of(burst.frames) and @fits_time_limit(burst)
@@ -235,6 +242,7 @@ spec fn Home.may_send(self, burst: Burst) -> Bool {
         burst.frames.has(@window.start + at)
       }
     })
+    and burst.sizes == @window.sizes
     and burst.bytes == @length_of(burst.frames)
     and @fits_time_limit(burst)
 }
@@ -252,7 +260,13 @@ fn Home.fitted(self, chain: Chain, max_count: Int) -> Burst {
   chosen = @window.select(max_count, chain.capacity(limit_ns))
   proof any_frame_fits(chain, limit_ns)
   proof capacity_is_exact(chain, limit_ns, chosen.bytes)
-  Burst { id: @next_burst_id, frames: chosen.frames, bytes: chosen.bytes, chain }
+  Burst {
+    id: @next_burst_id,
+    frames: chosen.frames,
+    sizes: @window.sizes,
+    bytes: chosen.bytes,
+    chain,
+  }
 }
 
 // A probe gets a single try, so its cost is known in advance. Then it falls back on the usual

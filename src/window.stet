@@ -59,8 +59,9 @@ pub type Window {
   // The oldest frame that isn't acknowledged, or end if there's none.
   pub readonly start: Size = 0,
   pub readonly end: Size = 0,  // The number that the next frame will get.
-  waiting: u64 = 0,  // Bit i is set if frame start + i is queued and isn't acknowledged.
-  sizes: [FrameSize; max_frames] = [1; max_frames],  // Indexed by a frame's number, modulo 64.
+  waiting: u64 = 0,            // Bit i is set if frame start + i is queued and isn't acknowledged.
+  // Indexed by a frame's number, modulo 64.
+  pub readonly sizes: [FrameSize; max_frames] = [1; max_frames],
 } where start <= end <= start + size
   claim if @waiting == 0 { @start == @end } else { has_bit(@waiting, 0) }
   claim every at in 0..64 {

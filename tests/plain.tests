@@ -42,6 +42,7 @@ fn Books.start(edit self, burst: Burst, settings: Settings) -> List<Frame> {
     copy @missing().first_items(if @is_quiet { 1 } else if burst.is_probe { 4 } else { 64 })
   while worst_ns(burst, frames) > Int(settings.time_limit_us) * 1000 { _ = frames.pop() }
   expect burst.frames.numbers().list() == frames.map(frame => frame.number)
+  expect frames.all(frame => burst.frame_bytes(frame.number) == frame.size + 40)
   expect burst.bytes == frames.sum(frame => frame.size + 40)
   expect burst.chain.stages[3].rate == :mcs0
 
