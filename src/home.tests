@@ -71,6 +71,16 @@ test "failed tries are blamed, the last is credited, and later stages are left a
   expect home.totals.airtime_ns == 3 * 300_000 + 17 * 1540 * (2 * 124 + 137)
 }
 
+test "a speed's counts are of frames, whatever their sizes" {
+  var home = Home()
+  for size in [u16(1500), 60, 60, 60] { _ = home.enqueue(size) }
+  _ = home.started()
+  expect home.report([1, 0, 0, 0], 0b1110) == [1, 2, 3]
+  expect home.estimate(:mcs0).sent == 4 and home.estimate(:mcs0).arrived == 3
+  expect Rate.all[1..].all(rate => home.estimate(rate) == Home().estimate(rate))
+  expect home.started().frames.numbers().list() == [0]
+}
+
 test "a quiet home gets one frame, and its answer can acknowledge the burst before" {
   var home = clear_sky()
   _ = home.started()

@@ -1,8 +1,23 @@
 // The driver against the simulated card, as a user of the package would run them.
-import ratepicker { Card, Driver, FrameSize, HomeId, Percent, Rate, Settings, WindowSize }
+import ratepicker { Card, Driver, FrameSize, Frames, HomeId, Percent, Rate, Settings, WindowSize }
 import ratepicker/simulated { Link, SimulatedCard }
 
-type Rig { driver: Driver, card: SimulatedCard, home: HomeId }
+// Frames 0, spacing, 2 * spacing and so on have one size, and the rest have another.
+data Traffic { spacing: Int, size: FrameSize, rest: FrameSize }
+
+fn Traffic.size_of(self, number: Int) -> FrameSize {
+  if number % @spacing == 0 { @size } else { @rest }
+}
+
+fn all_of(size: FrameSize) -> Traffic { Traffic { spacing: 1, size, rest: size } }
+
+type Rig {
+  driver: Driver,
+  card: SimulatedCard,
+  home: HomeId,
+  traffic: Traffic = all_of(1500),
+  queued: Int = 0,
+}
 
 fn Rig.new(seed: Int, snr_db: F64, settings: Settings = Settings {}) -> Rig {
   var driver = Driver(), card = SimulatedCard(seed)
@@ -11,10 +26,10 @@ fn Rig.new(seed: Int, snr_db: F64, settings: Settings = Settings {}) -> Rig {
   Rig { driver, card, home }
 }
 
-// Serves one burst, and returns how many frames it delivered.
-fn Rig.serve(edit self) -> Int {
+// Serves one burst, and returns the frames that it delivered.
+fn Rig.serve(edit self) -> Frames {
   turn = with Card = edit @card { @driver.serve_next() }
-  turn.map(served => served.delivered.count()) else 0
+  turn?.delivered else Frames { first: 0, bits: 0 }
 }
 
 // Keeps the queue full for some milliseconds of airtime, and returns the Mbit/s that were
@@ -22,13 +37,13 @@ fn Rig.serve(edit self) -> Int {
 fn Rig.run(edit self, snr_db: F64, ms: Int) -> F64 {
   @card.set_link(@home, Link { snr_db })
   start = @card.elapsed_ns
-  var frames = 0
+  var bytes = 0
   while @card.elapsed_ns < start + ms * 1_000_000 {
-    while @driver.enqueue(@home, 1500) is not none {}
-    frames += @serve()
+    while @driver.enqueue(@home, @traffic.size_of(@queued)) is not none { @queued += 1 }
+    for number in @serve().numbers() { bytes += @traffic.size_of(number) }
   }
 
-  F64(frames * 1500 * 8) * 1000.0 / F64(@card.elapsed_ns - start)
+  F64(bytes * 8) * 1000.0 / F64(@card.elapsed_ns - start)
 }
 
 // What the best single speed would deliver to a driver that knew the link, and had no overhead.
@@ -46,6 +61,28 @@ test "on a steady link it delivers over 70% of the ideal" {
   var rig = Rig(each(1, 2), snr_db)
   _ = rig.run(snr_db, 2000)
   expect rig.run(snr_db, 5000) > 0.7 * ideal(snr_db)
+}
+
+// The Mbit/s of payload in ten seconds on a steady link, after three to settle.
+fn settled(seed: Int, snr_db: F64, traffic: Traffic, settings: Settings = Settings {}) -> F64 {
+  var rig = Rig { ..Rig(seed, snr_db, settings), traffic }
+  _ = rig.run(snr_db, 3000)
+  rig.run(snr_db, 10_000)
+}
+
+test "full frames among short ones get most of what the best fixed speed would" {
+  (snr_db, least) = each((4.0, 3.8), (8.0, 8.3), (20.0, 24.5))
+  expect settled(each(1..=3), snr_db, Traffic { spacing: 10, size: 1500, rest: 60 }) >= least
+}
+
+test "full frames alone get most of what the best fixed speed would" {
+  (snr_db, least) = each((4.0, 4.5), (8.0, 10.3), (20.0, 32.0))
+  expect settled(each(1..=3), snr_db, all_of(1500)) >= least
+}
+
+test "short frames alone get most of what the best fixed speed would" {
+  (snr_db, least) = each((4.0, 4.7), (8.0, 6.7), (20.0, 16.3))
+  expect settled(each(1..=3), snr_db, all_of(60)) >= least
 }
 
 test "within two seconds it follows a cloudburst down, and the clear sky back up" {
@@ -99,7 +136,7 @@ test "in any weather, the limits hold and every frame gets there" (
       }
 
       before = rig.card.elapsed_ns
-      delivered += rig.serve()
+      delivered += rig.serve().count()
       expect rig.card.elapsed_ns - before <= Int(time_limit_us) * 1000
       home = rig.driver.home(rig.home)
       expect home.probe_airtime_ns() * 100 <= home.totals.airtime_ns * probe_percent
@@ -108,6 +145,6 @@ test "in any weather, the limits hold and every frame gets there" (
   }
 
   rig.card.set_link(rig.home, Link { snr_db: 60.0, answer_loss: 0.0 })
-  for _ in 0..64 { delivered += rig.serve() }
+  for _ in 0..64 { delivered += rig.serve().count() }
   expect delivered == queued and rig.card.received(rig.home) == queued
 }
