@@ -85,6 +85,22 @@ test "short frames alone get most of what the best fixed speed would" {
   expect settled(each(1..=3), snr_db, all_of(60)) >= least
 }
 
+// README.md says how the choice of speed falls short for rarer frames, and on weaker links.
+type Spacing = Int where 1 <= it <= 30
+type WeakLink = Int where 4 <= it <= 9
+
+test "on a weak link, learning costs a mix of sizes under a fifth of what the slowest speed gives" (
+  seed: u8,
+  snr_db: WeakLink,
+  spacing: Spacing,
+  size: FrameSize,
+  rest: FrameSize,
+) {
+  traffic = Traffic { spacing, size, rest }
+  unlearned = settled(seed, F64(snr_db), traffic, Settings { probe_percent: 0 })
+  expect settled(seed, F64(snr_db), traffic) > 0.8 * unlearned
+}
+
 test "within two seconds it follows a cloudburst down, and the clear sky back up" {
   var rig = Rig(each(0..10), 28.0)
   for snr_db in [28.0, 8.0, 28.0, 15.0] {
