@@ -69,12 +69,27 @@ This prints `refused: the report isn't about the burst that's in flight`, and th
 | A home's statistics | What they give |
 |-|-|
 | `totals` | Bursts, frames delivered and resent, airtime, and the current run of unanswered bursts |
-| `best_rate()`, `estimate(rate)` | The speed in use, and each speed's frames sent, frames arrived and `success_percent()` |
+| `best_rate()`, `estimate(rate)` | The speed in use, and each speed's frames sent, frames arrived and `success_percent()`, which is the recent share of bytes that arrived |
 | `probes()`, `probe_airtime_ns()` | What probing has cost |
 | `missing()`, `room()`, `is_acknowledged(number)` | The queue |
 
+## How it chooses a speed
+It takes the speed whose bit rate, times the share of bytes that have lately arrived at it, is highest. On the simulated card, with the default settings and a full queue, that delivers about this much payload, in Mbit/s:
+
+| Traffic | 4 dB | 8 dB | 20 dB |
+|-|-|-|-|
+| 1,500-byte frames | 4.7 | 10.7 | 33.4 |
+| Every tenth of 1,500 bytes, and the rest of 60 | 4.3 | 9.3 | 26.6 |
+| 60-byte frames | 5.0 | 7.2 | 17.1 |
+
+That's about 85% to 95% of what the best fixed speed gives. The one rule falls short in these ways:
+- **Rare large frames on a weak link.** A speed can look good on short frames, and then a large one that it keeps losing holds up the window. With one 1,500-byte frame in 100 among 60-byte ones, it got 83% of the best fixed speed at 5 dB. At 2 dB it got 60%, which is worse than turning probing off. With one in 1,000, it got about 80% from 3 to 8 dB.
+- **It ignores the 300 us that each try costs,** which matters most for short bursts. With only 60-byte frames, it got 79% at 16 dB.
+- **One average serves all sizes.** When traffic changes from large frames to short ones, it takes about half a second to find the faster speeds that those could use.
+- **Probing isn't free.** Where the slowest speed is the best, it costs up to its share of the air.
+
 ## What it costs
-A home takes about 500 bytes, whatever its traffic. bench/main.stet measured 6 to 10 ns a frame with full queues, from one home to 10,000, and about 60 ns a burst when each has a single frame.
+A home takes about 700 bytes, whatever its traffic. bench/main.stet measured 8 to 11 ns a frame with full queues, from one home to 10,000, and about 80 ns a burst when each has a single frame.
 
 **The work of `serve_next` is constant on average, but not for each call.** A home that doesn't answer sits out up to 32 turns, and passing over it is one step of the line. When every home is out of reach, one call may go through the whole line 32 times:
 
@@ -118,8 +133,10 @@ These hold whatever the card reports. Airtime means the package's own formula: 3
 - They're about calls that return, and don't rule out a panic. See the last section.
 
 ## What's only tested
-- The choice of speeds. The chain is compared with sorting the speeds, and the moving averages with ones in floating point. It hasn't been run on real hardware.
+- The choice of speeds. The chain is compared with sorting the speeds, and the moving averages with ones in floating point, which covers the bytes that a speed is credited and blamed for. It hasn't been run on real hardware.
 - How much it delivers. On the simulated card, with the default settings and a full queue of 1,500-byte frames, that's over 70% of what the best single speed would with no overhead, on steady links and within two seconds of a change in the weather. Shorter bursts get less, since each try costs 300 us: as little as 68% at the shortest time limit, 37% with one frame queued at a time, and 33% with a full queue of 60-byte frames.
+- With mixed sizes, that it delivers at least 3.8, 8.3 and 24.5 Mbit/s for the mix in the table above. For any two sizes at 4 to 9 dB, where each is at least one frame in 30, that it gets over 80% of what it would with probing off. The figures for where it falls short were measured once.
+- That the simulated card loses each frame by its own length.
 - That a bitmap is accepted when it also acknowledges frames of earlier bursts.
 - That probes do get sent and at which speeds, and that a burst is as long as it could be.
 - The counts of delivered and resent frames and of probes, and the reason that's given for a refused report.

@@ -1,6 +1,6 @@
 // The driver's state for one neighbor. It builds each burst, and learns from the card's report.
 import ./burst { BadReport, Burst, Report }
-import ./learner { Estimate, Learner }
+import ./learner { Estimate, Learner, Outcome }
 import ./prober { Percent, Prober, probe_frames }
 import ./rates {
   Airtime, Chain, FrameSize, Rate, Stage, any_frame_fits, capacity_is_exact, max_frames,
@@ -471,9 +471,23 @@ fn learn(edit learner: Learner, burst: Burst, report: Report, start_ns: Airtime)
 
     attempts = Int(report.attempts[index])
     if attempts == 0 { continue }
-    arrived = if index == last { burst.arrivals(report) } else { 0 }
+    outcome = Outcome {
+      sent: attempts * count,
+      arrived: if index == last { burst.arrivals(report) } else { 0 },
+      sent_bytes: attempts * burst.bytes,
+      arrived_bytes: if index == last { arrived_bytes(burst, report) } else { 0 },
+    }
+
     end_ns = now_ns + attempts * stage.rate.airtime_ns(burst.bytes)
-    learner.record(stage.rate, attempts * count, arrived, now_ns, end_ns)
+    learner.record(stage.rate, outcome, now_ns, end_ns)
     now_ns = end_ns
   }
+}
+
+// The length of the burst's own frames that arrived. It visits just the lost ones, usually few.
+fn arrived_bytes(burst: Burst, report: Report) -> Int {
+  lost = Frames { ..burst.frames, bits: burst.frames.bits & ~report.arrived }
+  var bytes = burst.bytes
+  for number in lost.numbers() { bytes -= burst.frame_bytes(number) }
+  bytes
 }

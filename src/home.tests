@@ -1,3 +1,5 @@
+import ./outcomes { full_frames }
+
 fn Home.fill(edit self, size: FrameSize) {
   while @enqueue(size) is not none {}
 }
@@ -17,7 +19,7 @@ fn Home.report(edit self, attempts: [u8; 4], arrived: u64) -> List<Int> {
 // A home with a full queue, which has seen every speed work. Its chain is mcs7, 6, 5 and 0.
 fn clear_sky(settings: Settings = Settings {}) -> Home {
   var home = Home(settings)
-  for rate in Rate.all { home.learner.record(rate, 100, 100, 0, 0) }
+  for rate in Rate.all { home.learner.record(rate, full_frames(100, 100), 0, 0) }
   home.fill(1500)
   home
 }
@@ -71,12 +73,13 @@ test "failed tries are blamed, the last is credited, and later stages are left a
   expect home.totals.airtime_ns == 3 * 300_000 + 17 * 1540 * (2 * 124 + 137)
 }
 
-test "a speed's counts are of frames, whatever their sizes" {
+test "a speed's counts are of frames, and its success is the share of bytes that arrived" {
   var home = Home()
   for size in [u16(1500), 60, 60, 60] { _ = home.enqueue(size) }
   _ = home.started()
   expect home.report([1, 0, 0, 0], 0b1110) == [1, 2, 3]
   expect home.estimate(:mcs0).sent == 4 and home.estimate(:mcs0).arrived == 3
+  expect home.estimate(:mcs0).success_percent() == 16  // 300 bytes of 1,840.
   expect Rate.all[1..].all(rate => home.estimate(rate) == Home().estimate(rate))
   expect home.started().frames.numbers().list() == [0]
 }

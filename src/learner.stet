@@ -5,7 +5,7 @@ import ./rates { Airtime, Chain, Rate, Stage, max_frames, most_robust, rate_coun
 pub const certain = 1 << 16
 pub type Chance = u32 where it <= certain
 
-// A speed that delivers nine frames in ten is good enough to fall back on.
+// A speed that delivers nine bytes in ten is good enough to fall back on.
 const reliable = certain * 9 / 10
 
 // The past counts for at most this many frames in an average.
@@ -15,17 +15,26 @@ const max_weight = 64
 // That lets one or two small probes overturn what was learned before the weather changed.
 const half_life_ns = 100_000_000
 
-type Weight = u32 where it <= max_weight
+type Weight = u16 where it <= max_weight
 
 // The frames that one stage of a chain put on the air, counting each of up to 255 tries.
 pub type Trials = Int where 1 <= it <= 255 * max_frames
+
+// How one stage of a chain went, in frames and in their bytes on the air.
+pub data Outcome { sent: Trials, arrived: Size, sent_bytes: Size, arrived_bytes: Size }
+  where arrived <= sent and arrived_bytes <= sent_bytes and (arrived > 0 or arrived_bytes == 0)
 
 // What's known about one speed.
 pub type Estimate {
   pub readonly sent: Size = 0,  // Frames that were put on the air, counting each try.
   pub readonly arrived: Size = 0,
-  pub readonly success: Chance = 0,  // The moving average. It's 0 until the speed has been tried.
+
+  // The moving average of the share of bytes that arrive. It's 0 until the speed has been tried.
+  pub readonly success: Chance = 0,
+
+  // The past counts in that average as this many frames, of this mean length.
   weight: Weight = 0,
+  frame_bytes: u16 = 0,
   untried_since_ns: Airtime = 0,
 }
   claim @arrived <= @sent and (@success == 0 or @arrived > 0)
@@ -34,17 +43,22 @@ Estimate is Equal
 
 pub fn Estimate.success_percent(self) -> Int { (Int(@success) * 100 + certain / 2) / certain }
 
-// The average weighs each frame alike, whether it came in a long burst or a short one.
-fn Estimate.record(edit self, sent: Trials, arrived: Size, start_ns: Airtime, end_ns: Airtime) {
-  require arrived <= sent, @untried_since_ns <= start_ns <= end_ns
+// The average weighs each frame by its length. Short frames get through at speeds that lose nearly
+// every long one, so a count of frames would favor speeds that deliver little.
+fn Estimate.record(edit self, outcome: Outcome, start_ns: Airtime, end_ns: Airtime) {
+  require @untried_since_ns <= start_ns <= end_ns
 
   half_lives = (start_ns - @untried_since_ns) / half_life_ns
-  past = if half_lives < 32 { Int(@weight >> half_lives) } else { 0 }
-  @success = u32((Int(@success) * past + arrived * certain) / (past + sent))
-  @weight = u32(min(past + sent, max_weight))
+  past = if half_lives < 32 { Int(@weight) >> half_lives } else { 0 }
+  past_bytes = past * @frame_bytes
+  frames = past + outcome.sent
+  bytes = past_bytes + outcome.sent_bytes
+  @success = u32((Int(@success) * past_bytes + outcome.arrived_bytes * certain) / bytes)
+  @weight = u16(min(frames, max_weight))
+  @frame_bytes = u16(bytes / frames)
   @untried_since_ns = end_ns
-  @sent += sent
-  @arrived += arrived
+  @sent += outcome.sent
+  @arrived += outcome.arrived
 }
 
 pub type Learner { estimates: [Estimate; rate_count] = [Estimate {}; rate_count] }
@@ -57,15 +71,8 @@ pub fn Learner.estimate(self, rate: Rate) -> Estimate { @estimates[Int(rate)] }
 
 // The times are when the tries began and ended. The clock is the home's own airtime, so it stands
 // still while the home is idle.
-pub fn Learner.record(
-  edit self,
-  rate: Rate,
-  sent: Trials,
-  arrived: Size,
-  start_ns: Airtime,
-  end_ns: Airtime,
-) {
-  @estimates[Int(rate)].record(sent, arrived, start_ns, end_ns)
+pub fn Learner.record(edit self, rate: Rate, outcome: Outcome, start_ns: Airtime, end_ns: Airtime) {
+  @estimates[Int(rate)].record(outcome, start_ns, end_ns)
 }
 
 // What a speed is expected to deliver, in units of 1/certain kbit/s.

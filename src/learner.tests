@@ -1,7 +1,12 @@
+import ./outcomes { full_frames }
+
 // A learner that has seen 100 frames at each speed, of which the given number arrived.
 fn taught(percents: [Size]) -> Learner {
   var learner = Learner()
-  for index, percent in percents { learner.record(Rate.all[index], 100, percent, 0, 0) }
+  for index, percent in percents {
+    learner.record(Rate.all[index], full_frames(100, percent), 0, 0)
+  }
+
   learner
 }
 
@@ -20,17 +25,28 @@ expect taught([100, 51]).best() == :mcs1
 
 test "one bad burst dents a long record, and several overturn it" {
   var learner = taught([100, 100])
-  learner.record(:mcs1, 16, 0, 0, 0)
+  learner.record(:mcs1, full_frames(16, 0), 0, 0)
   expect learner.estimate(:mcs1).success_percent() == 80 and learner.best() == :mcs1
-  for _ in 0..3 { learner.record(:mcs1, 16, 0, 0, 0) }
+  for _ in 0..3 { learner.record(:mcs1, full_frames(16, 0), 0, 0) }
   expect learner.best() == :mcs0
   expect learner.estimate(:mcs1).sent == 164 and learner.estimate(:mcs1).arrived == 100
+}
+
+test "short frames that arrive don't hide a record of losing full ones" {
+  var learner = taught([100, 0, 0, 0, 0, 0, 0, 0])
+  learner.record(
+    :mcs7,
+    Outcome { sent: 64, arrived: 64, sent_bytes: 6400, arrived_bytes: 6400 },
+    0,
+    0,
+  )
+  expect learner.estimate(:mcs7).success_percent() == 6 and learner.best() == :mcs0
 }
 
 test "old evidence gives way to one small probe" {
   var learner = taught([100, 0])
   now_ns = each(700_000_000, 1 << 56)
-  learner.record(:mcs1, 4, 4, now_ns, now_ns)
+  learner.record(:mcs1, full_frames(4, 4), now_ns, now_ns)
   expect learner.estimate(:mcs1).success == certain
 }
 
@@ -43,7 +59,7 @@ test "the average follows a plain one in floating point" (samples: List<(u8, u8,
     for _ in 0..gap_ms / 100 { weight /= 2 }
     mean = (mean * F64(weight) + F64(arrived)) / F64(weight + sent)
     weight = min(weight + sent, 64)
-    learner.record(:mcs3, sent, arrived, now_ms * 1_000_000, now_ms * 1_000_000)
+    learner.record(:mcs3, full_frames(sent, arrived), now_ms * 1_000_000, now_ms * 1_000_000)
 
     // Each update rounds down by under one unit, and keeps at most 64/65 of the earlier error.
     expect (F64(learner.estimate(:mcs3).success) - mean * 65536.0).abs() <= 65.0

@@ -1,3 +1,5 @@
+import ./outcomes { full_frames }
+
 test "a probe has to be earned in full before it's sent" {
   var prober = Prober(5)
   prober.earn(19_999)
@@ -18,7 +20,10 @@ test "a long calm saves up for only one of the longest probes" {
 // The first few speeds that are probed, after seeing these percentages arrive.
 fn turns(percents: [Size], count: Int) -> List<Int> {
   var learner = Learner(), prober = Prober(5), rates = List<Int>()
-  for index, percent in percents { learner.record(Rate.all[index], 100, percent, 0, 0) }
+  for index, percent in percents {
+    learner.record(Rate.all[index], full_frames(100, percent), 0, 0)
+  }
+
   for _ in 0..count {
     rate = prober.candidate(learner, learner.best()) else break
     expect prober.pay(rate, 0)

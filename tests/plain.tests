@@ -4,20 +4,30 @@ import ratepicker { Burst, BurstIds, FrameSize, Home, Percent, Rate, Report, Set
 data Frame { number: Int, size: Int, was_sent: Bool = false, is_acknowledged: Bool = false }
 
 // One speed's moving average, and the airtime that has gone to other speeds since its last try.
-data Average { mean: F64 = 0.0, weight: Int = 0, untried_ns: Int = 0 }
+data Average {
+  mean: F64 = 0.0,
+  past: List<Int> = [],  // The lengths of the frames that the past counts as.
+  rounding: F64 = 0.0,   // How far a Home's average may be from this one, in its own units.
+  untried_ns: Int = 0,
+}
 
-fn Average.add(edit self, sent: Int, arrived: Int) {
-  for _ in 0..@untried_ns / 100_000_000 { @weight /= 2 }
-  @mean = (@mean * F64(@weight) + F64(arrived)) / F64(@weight + sent)
-  @weight = min(@weight + sent, 64)
+fn Average.add(edit self, sent: [Int], arrived: [Int]) {
+  for _ in 0..@untried_ns / 100_000_000 { @past.truncate(@past.size / 2) }
+  all = @past + sent
+  kept = F64(@past.sum()) / F64(all.sum())
+  @mean = @mean * kept + F64(arrived.sum()) / F64(all.sum())
+  @past = List.filled(min(all.size, 64), all.sum() / all.size)
   @untried_ns = 0
+
+  // Each update rounds down by under one unit, and keeps the past's share of the earlier error.
+  @rounding = @rounding * kept + 1.0
 }
 
 type Books {
   frames: List<Frame> = [],
   sent: [Int; 8] = [0; 8],
   arrived: [Int; 8] = [0; 8],
-  averages: [Average; 8] = [Average {}; 8],
+  averages: List<Average> = List.filled(8, Average {}),
   resent: Int = 0,
   airtime_ns: Int = 0,
   probes: Int = 0,
@@ -76,8 +86,9 @@ fn Books.judge(edit self, burst: Burst, frames: [Frame], attempts: [u8; 4], arri
     tries = Int(attempts[index])
     if tries == 0 { continue }
     is_last = attempts[index + 1..].all(later => later == 0)
-    credit = frames.count(frame => is_last and arrived.has(frame.number))
-    @averages[Int(stage.rate)].add(tries * frames.size, credit)
+    sent = List.filled(tries, frames.map(frame => frame.size + 40)).flat_map(lengths => lengths)
+    credited = frames.filter(frame => is_last and arrived.has(frame.number))
+    @averages[Int(stage.rate)].add(sent, credited.map(frame => frame.size + 40))
     for rate in Rate.all {
       if rate != stage.rate {
         @averages[Int(rate)].untried_ns += tries * try_ns(stage.rate, frames)
@@ -145,10 +156,9 @@ test "a home agrees with plain bookkeeping" (
     expect Rate.all.all(rate => home.estimate(rate).sent == books.sent[Int(rate)])
     expect Rate.all.all(rate => home.estimate(rate).arrived == books.arrived[Int(rate)])
 
-    // Each update rounds down by under one unit, and keeps at most 64/65 of the earlier error.
     for rate in Rate.all {
-      mean = books.averages[Int(rate)].mean
-      expect (F64(home.estimate(rate).success) - mean * 65536.0).abs() <= 65.0
+      average = books.averages[Int(rate)]
+      expect (F64(home.estimate(rate).success) - average.mean * 65536.0).abs() <= average.rounding
     }
 
     for number in frames[0].number - 1..=books.frames.size {
