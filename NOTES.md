@@ -1,13 +1,5 @@
 # Notes
 
-## Open questions about the spec
-- **What does the time limit cover?** The spec says that a burst fits "a time limit". Here it covers the worst case: every try at all four speeds. That satisfies the weaker readings too (one try, or just the first), but it means that a limit has to be tens of milliseconds for bursts to be long.
-- **Does "constant work per frame" have to hold for every call?** Here it holds on average, for each time that a frame is sent. One call of `serve_next` may pass over each silent home 32 times, which README.md puts in numbers. A bound for every call would need another way to schedule silent homes, and would change the order of turns.
-- **Does a real card need to wait?** `Card.transmit` can only poll, so a card that blocks has to be driven through `Home`s. Declaring it with `within` would allow waiting, but would change every provider, and the Driver would need a rule for a timeout.
-- **Will a program have several Drivers?** One is assumed for each card, for the card's whole life. Each numbers its homes and bursts from 0, so it can't tell another Driver's `HomeId` or report from its own.
-- **Is a frame ever given up on?** The spec doesn't say, and its card has no way to tell a receiver to skip a frame. So a frame is resent until it's acknowledged, or until the caller resets its home.
-- **Which speeds does the card have?** The spec doesn't list them. These are the eight of single-stream 802.11n, from 6.5 to 65 Mbit/s, and the slowest is taken to be the most robust.
-
 ## Rules that must always hold
 1. A speed is credited or blamed only if the card really tried it, whatever the sizes of the frames.
 2. Every retry chain ends with a try at the most robust speed.
@@ -15,12 +7,15 @@
 4. A frame that a home has acknowledged is never sent again.
 5. No frame is sent beyond the receiver's window.
 6. A burst never holds the air for longer than the time limit, even if it needs every retry.
-7. No frame is lost: it stays queued until the home acknowledges it, or the caller resets the home.
+7. No frame is lost: it stays queued until the home acknowledges it, or the caller resets the home. It's never given up on.
 8. The caller is told of just the frames that left a queue, and whose they were, since it frees their payloads.
-9. The work for each burst is bounded on average, however many homes there are, and only adding a home allocates.
+9. The work for each burst is bounded on average, however many homes there are, within README.md's bound for one call. Only adding a home allocates.
 10. A report on one burst never frees a frame or judges a speed for another burst on that card, with a Driver or without one. So no burst starts without the card's one numbering of bursts.
 
 ## Other rules
+- A card has one Driver for its whole life, or else one `BurstIds` for all of its Homes. Home ids, burst ids and reports mean nothing to another Driver.
+- A `Card` only polls. A card that has to wait is driven through Homes.
+- The speeds are the eight of single-stream 802.11n, from 6.5 to 65 Mbit/s, and the slowest is the most robust.
 - A frame's payload is 1 to 2,304 bytes. Frames are numbered from 0 for each home, and numbers never wrap.
 - A home's queue is as long as its receiver's window, counting from the oldest missing frame. `enqueue` refuses a frame beyond that.
 - A new home starts at the slowest speed, and gets faster only by probing.

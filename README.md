@@ -29,7 +29,7 @@ fn main() {
 ```
 This prints `5000 frames delivered, now at 39000 kbit/s`. For three homes in a storm, build the demo with `stet build demo/main.stet -o tmp/demo`, and run `tmp/demo`.
 
-The driver holds only the sizes of frames. You keep the payloads, and a ring of 64 for each home, indexed by frame number, is always enough. For a real card, provide the `Card` port, whose one operation sends a `Burst` and returns a `Report` (src/burst.stet). `burst.frame_bytes(number)` is a frame's length on the air. The operation may poll the card, but the compiler won't let it sleep or wait for I/O.
+A card has one Driver for its whole life. The driver holds only the sizes of frames. You keep the payloads, and a ring of 64 for each home, indexed by frame number, is always enough. For a real card, provide the `Card` port, whose one operation sends a `Burst` and returns a `Report` (src/burst.stet). `burst.frame_bytes(number)` is a frame's length on the air. The operation may poll the card, but the compiler won't let it sleep or wait for I/O.
 
 If the card reports by interrupt or has to wait, or you have your own scheduler, leave out the Driver and keep a `Home` for each neighbor: call `enqueue`, `start_burst`, and then `finish_burst` or `cancel_burst`. A report names its burst only by id, so **make one `BurstIds` for the card**, and keep it for as long as the card, even when you replace a Home. No burst can start without one, and it can't be copied.
 
