@@ -1,5 +1,10 @@
 # Notes
 
+## Open questions
+- Who goes first when a light home has a frame and the silent homes are due a burst? For now the light home does, and the silent homes get their tenth afterward.
+- Is a home's fourth unanswered burst one of its silent bursts? For now a burst counts by what its home was when it was sent. So the home pays for the fourth, and the silent homes' tenth pays for the one that it answers.
+- Should a home that has just been added be light? For now it is. So adding a home with a frame before every turn holds up the busy homes for as long as you keep adding them.
+
 ## Rules that must always hold
 1. A speed is credited or blamed only if the card really tried it, whatever the sizes of the frames.
 2. Every retry chain ends with a try at the most robust speed.
@@ -11,6 +16,9 @@
 8. The caller is told of just the frames that left a queue, and whose they were, since it frees their payloads.
 9. The work for each burst is bounded on average, however many homes there are, within README.md's bound for one call. Only adding a home allocates.
 10. A report on one burst never frees a frame or judges a speed for another burst on that card, with a Driver or without one. So no burst starts without the card's one numbering of bursts.
+11. Two homes that stay busy and aren't silent get airtime in proportion to their weights, within README.md's allowance, however long they run and whatever the card reports.
+12. No home with a frame waits for ever, whatever the others do.
+13. No air is wasted: a turn sends one burst whenever any home has a frame.
 
 ## Other rules
 - A card has one Driver for its whole life, or else one `BurstIds` for all of its Homes. Home ids, burst ids and reports mean nothing to another Driver.
@@ -27,6 +35,17 @@
 - An unanswered try blames its speed for every frame in the burst. The last try is credited with those of the burst's frames that are in the bitmap, since the card can't say which try carried them.
 - A speed's past counts for at most 64 frames of its mean length in its average, and for half as many after each 100 ms of the home's airtime in which it wasn't tried. Nothing ages while a home is idle.
 - A bitmap may acknowledge frames of earlier bursts. A report is refused if it's about another burst, has more attempts than the chain allowed, or acknowledges a frame that wasn't sent. The Driver then cancels the burst, keeps its frames and fails with `CardFault`.
-- Busy homes take turns, a burst at a time. After an unanswered burst, a home gets one frame a burst and no probes until it answers. It also sits out one turn for each unanswered burst in a row, up to 32, which costs no airtime if no other home is busy.
-- Resetting a home drops its queue, which is handed back, along with its statistics and all that was learned. Its receiver has to start again too.
+- After an unanswered burst, a home gets one frame a burst and no probes until it answers.
+- Resetting a home drops its queue, which is handed back, along with its statistics and all that was learned. Its receiver has to start again too. It keeps its weight and its balance.
 - The simulated card loses each frame by its own length on the air, with the chance that `Link.chance` gives.
+
+## Sharing the air
+- A home in a Driver has a weight from 1 to 16, and 1 by default. Changing it changes nothing else, not even the home's balance.
+- A home is busy if it has a frame queued when a turn is asked for. It's silent from its fourth unanswered burst in a row until it answers or is reset.
+- A burst counts for the airtime of all its reported tries, probes included. If its report is refused or has no tries, it counts as if it had used every retry. The home's statistics don't count that.
+- Each home has a balance of airtime, which pays for its bursts. It starts at 16 ms, and never holds more. **A home has been taking more than its share if its balance is below zero,** and then it's in debt.
+- Busy homes that aren't silent or in debt take turns, a burst each. When all are in debt, a new round begins, which pays every home 1 ms for each unit of its weight, even if it's idle or silent.
+- A home is light if a frame is queued for it while its queue is empty and it isn't in debt. Light homes go before all others, for one burst each, in the order that those frames were queued.
+- While a home that isn't silent is busy, the silent homes get a tenth of the air between them, in turn, a burst each. They're due a burst whenever they've had less. Those bursts cost their own balances nothing, and the tenth isn't saved up while no home is silent.
+- Nobody owes for air that nobody else wanted. If a home has a turn while no other is busy, except silent ones that aren't due, as many rounds pass as its balance has room for. If a silent home has one while only silent homes are busy, it puts them no further in debt, and a round passes for each ms of it, rounded up.
+- The driver has no clock, so no debt is paid off while every home is idle.
