@@ -1,7 +1,7 @@
 // The homes that are waiting for a turn, first come first served. They're linked by their numbers,
 // so joining and leaving take constant time and never allocate, however many homes there are.
 
-type Place { is_taken: Bool = false, behind: Size? = none }
+type Place { is_taken: Bool = false, ahead: Size? = none, behind: Size? = none }
 
 pub type Line {
   places: List<Place> = [],
@@ -19,9 +19,10 @@ pub type Line {
   // The links agree with the order.
   claim @front == @order.first() and @back == @order.last()
   claim every at, home in @order {
-    @places.get(home) is some(place) and place.behind == @order.get(at + 1)
+    @places.get(home) is some(place)
+      and place.ahead == @order.get(at - 1)
+      and place.behind == @order.get(at + 1)
   }
-  claim every place in @places { place.is_taken or place.behind is none }
 
 pub fn Line.new() -> Line { Line {} }
 
@@ -41,7 +42,7 @@ pub fn Line.join(edit self, home: Size) {
   claim @order == if (old @order).has(home) { old @order } else { old @order + [home] }
 
   if @places[home].is_taken { return }
-  @places[home].is_taken = true
+  @places[home] = Place { is_taken: true, ahead: @back }
   if @back is some(last) { @places[last].behind = home } else { @front = home }
   @back = home
   @order = proof_only(@order + [home])
@@ -53,9 +54,22 @@ pub fn Line.leave(edit self) -> Size? {
   claim @order == if result is none { old @order } else { (old @order)[1..] }
 
   home = try @front
-  @places[home].is_taken = false
-  @front = @places[home].behind.take()
-  if @front is none { @back = none }
-  @order = proof_only(@order[1..])
+  @remove(home)
   home
+}
+
+// Takes a home out of the line, wherever it is. It needn't be in the line.
+pub fn Line.remove(edit self, home: Size) {
+  claim @homes() == (old self).homes()
+  claim @order == without_home(old @order, home)
+
+  Place { is_taken, ahead, behind } = replace(edit @places[home], Place {})
+  if not is_taken { return }
+  if ahead is some(other) { @places[other].behind = behind } else { @front = behind }
+  if behind is some(other) { @places[other].ahead = ahead } else { @back = ahead }
+  @order = proof_only(without_home(@order, home))
+}
+
+spec fn without_home(order: [Size], home: Size) -> [Size] {
+  if order.find(home) is some(at) { order.without(at) } else { order }
 }
