@@ -6,14 +6,12 @@
 
 pub module
 
-part proofs/backlog
-
 import ./src/burst as bursts
 import ./src/home as homes
 import ./src/learner
-import ./src/line { Line }
 import ./src/prober
 import ./src/rates
+import ./src/scheduler { Scheduler, Standing }
 import ./src/window
 
 pub type Numbers = window.Numbers
@@ -49,36 +47,27 @@ pub port Card {
   transmit(home: HomeId, burst: Burst) -> Report
 }
 
-type Slot { home: Home, turns_to_skip: Size = 0 }
+type Slot { home: Home }
 
-fn Slot.is_busy(self) -> Bool { @home.missing().bits != 0 }
+// A home is silent from this many unanswered bursts in a row.
+const silent_run = 4
 
-// An unanswered burst uses up its whole chain, so a home that's out of reach would take more of the
-// air than one that works. It sits out a turn for each such burst in a row, up to this many.
-const max_skipped_turns = 32
+fn standing_of(home: Home) -> Standing {
+  if home.missing().bits == 0 { return :idle }
+  if home.totals.unanswered_run >= silent_run { :silent } else { :busy }
+}
 
-// The homes that have frames to send are in a line, so idle ones add nothing to a turn's cost.
 pub type Driver {
   slots: List<Slot> = [],
-  line: Line = Line(),
+  scheduler: Scheduler = Scheduler(),
   // The card's numbering of bursts. It's kept as a number so that a Driver can be copied.
   next_burst_id: Size = 0,
 }
-  claim @line.homes() == @slots.size
-
   // Not even a reset lets an id be used again.
   claim every pub method { @next_burst_id >= old @next_burst_id }
 
-  // No home is stranded: each that has a frame is in the line, and is free to start a burst.
-  claim every number, slot in @slots {
-    slot.home.in_flight is none and (slot.home.missing().bits == 0 or @line.order.has(number))
-  }
-
-  // A home sits out only while it's silent and has frames waiting, and for 32 turns at most.
-  claim every slot in @slots {
-    slot.turns_to_skip <= min(slot.home.totals.unanswered_run, 32)
-      and (slot.turns_to_skip == 0 or slot.is_busy())
-  }
+  // Each home is free to start a burst.
+  claim every slot in @slots { slot.home.in_flight is none }
 
   // Only a reset takes back an acknowledgment or changes a home's settings.
   claim every pub method except [reset_home] {
@@ -90,9 +79,6 @@ pub type Driver {
         }
     }
   }
-
-  // No call saves up more than one step of work for serve_next.
-  claim every pub method except [serve_next] { @backlog() <= (old self).backlog() + 1 }
 
   // Only a turn or a reset takes a frame from a queue.
   claim every pub method except [reset_home, serve_next] {
@@ -118,7 +104,7 @@ CardFault is Shown {
 }
 
 pub fn Driver.new() -> Driver {
-  claim result.slots.is_empty() and result.backlog() == 0
+  claim result.slots.is_empty()
 
   Driver {}
 }
@@ -129,7 +115,7 @@ pub fn Driver.add_home(edit self, settings: Settings = Settings {}) -> HomeId {
   claim identical(@slots[..Int(result)], old @slots[..])
 
   @slots.push(Slot { home: Home(settings) })
-  @line.add_home()
+  @scheduler.add_home()
   HomeId.at(@slots, @slots.size - 1)
 }
 
@@ -140,10 +126,10 @@ pub fn Driver.home(self, id: HomeId) -> read Home { @slots[id].home }
 // the frames that this drops.
 pub fn Driver.reset_home(edit self, id: HomeId, settings: Settings) -> Frames {
   claim never allocates
-  claim identical(@home(id), Home(settings)) and @slots[id].turns_to_skip == 0
+  claim identical(@home(id), Home(settings))
   claim result == (old self).home(id).missing() and @changed_only(old self, id)
 
-  @slots[id].turns_to_skip = 0
+  @scheduler.withdraw(Int(id))
   replace(edit @slots[id].home, Home(settings)).missing()
 }
 
@@ -162,14 +148,14 @@ pub fn Driver.enqueue(edit self, id: HomeId, size: FrameSize) -> Size? {
     @home(id).missing().has(number) == (before.missing().has(number) or result == number)
   }
 
+  was_idle = @slots[id].home.missing().bits == 0
   number = try @slots[id].home.enqueue(size)
-  @line.join(Int(id))
+  if was_idle { @scheduler.wake(Int(id)) }
   number
 }
 
-// Sends one burst to the next home in the line, or returns none if nothing is queued. If the
+// Sends one burst to the home whose turn it is, or returns none if nothing is queued. If the
 // card's report can't be true it's ignored, and the burst's frames wait for the home's next turn.
-// Its work is constant on average, but one call may pass over each silent home up to 32 times.
 pub fn Driver.serve_next(edit self) -> Turn? fails CardFault uses Card {
   // The card gets only what a Home has built, so a Home's rules hold for all that goes on the air.
   claim before Card.transmit(_, sent) {
@@ -230,73 +216,23 @@ pub fn Driver.serve_next(edit self) -> Turn? fails CardFault uses Card {
     }
   }
 
-  // One call may move the line 33 steps for each home that's in it. But each step was paid for by
-  // a frame that was queued or a burst that was sent, and a burst pays for 33 at most.
-  claim Line.leave.calls.size <= 33 * old @line.order.size + 1
-  claim Line.leave.calls.size + @backlog()
-    <= (old self).backlog() + if succeeds and result is none { 1 } else { 33 }
-
-  proof backlog_is_bounded(self)
-  @advance_line()
-  spec ready = self
-  proof backlog_is_bounded(self)
-  id = HomeId.at(@slots, try @line.leave())
+  id = HomeId.at(@slots, try @scheduler.next_home())
   edit slot = @slots[id]
   var ids = homes.ids_from(@next_burst_id)
-  burst = slot.home.start_burst(edit ids) else panic("the home at the front has a frame")
+  burst = slot.home.start_burst(edit ids) else panic("a home that gets a turn has a frame")
   @next_burst_id = burst.id + 1
   report = Card.transmit(id, burst)
+  worst_case_ns = burst.chain.worst_case_ns(burst.bytes)
   delivered = slot.home.finish_burst(report) catch reason {
     slot.home.cancel_burst()
-    @line.join(Int(id))
-    proof backlog_after_turn(ready, @line.order, @slots, Int(id))
+    @scheduler.end_turn(Int(id), worst_case_ns, standing_of(slot.home))
     fail CardFault { home: id, reason }
   }
 
-  slot.turns_to_skip = min(slot.home.totals.unanswered_run, max_skipped_turns)
-  if slot.is_busy() { @line.join(Int(id)) }
-  proof backlog_after_turn(ready, @line.order, @slots, Int(id))
+  cost_ns = if homes.was_tried(report) { burst.airtime_ns(report) } else { worst_case_ns }
+  @scheduler.end_turn(Int(id), cost_ns, standing_of(slot.home))
   Turn { home: id, delivered }
 }
-
-// Moves the line on until it's empty, or the home at the front can have its turn.
-fn Driver.advance_line(edit self) {
-  claim terminates
-  claim Line.leave.calls.size + @backlog() == (old self).backlog()
-  claim @has_homes_of(old self) and @next_burst_id == old @next_burst_id
-  claim if @line.order.first() is some(number) {
-    @slots[number].is_busy() and @slots[number].turns_to_skip == 0
-  }
-
-  while @line.front is some(number) {
-    decreases @backlog()
-    invariant @has_homes_of(old self)
-    invariant Line.leave.calls.size + @backlog() == (old self).backlog()
-
-    spec before = self
-    proof backlog_is_bounded(self)
-    edit slot = @slots[number]
-    if slot.turns_to_skip == 0 and slot.is_busy() { return }
-
-    // A home that was reset may have nothing to send, and then it doesn't rejoin.
-    _ = @line.leave()
-    if slot.turns_to_skip > 0 {
-      slot.turns_to_skip -= 1
-      @line.join(number)
-    }
-
-    proof backlog_after_turn(before, @line.order, @slots, number)
-  }
-}
-
-// The steps that the line is owed: one for each home in it, and one for each turn that it sits out.
-spec fn Driver.backlog(self) -> Int { steps_owed(@line.order, @slots) }
-
-spec fn steps_owed(order: [Size], slots: [Slot]) -> Int {
-  order.sum(number => 1 + skips(slots, number))
-}
-
-spec fn skips(slots: [Slot], number: Int) -> Int { slots.get(number)?.turns_to_skip else 0 }
 
 // Every home is as it was.
 spec fn Driver.has_homes_of(self, before: Driver) -> Bool {

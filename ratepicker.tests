@@ -132,9 +132,9 @@ test "the line agrees with a plain list" (steps: List<Step>) {
       :reset(which) => {
         expect driver.reset_home(ids[which], Settings {}).count() == queued[which]
         queued[which] = 0
+        line.retain(other => other != which)
       }
       :serve => {
-        while line.first() is some(which) and queued[which] == 0 { _ = line.remove(0) }
         expect driver.serve_next().map(turn => Int(turn.home)) == line.first()
         if line.is_empty() { continue }
         served = line.remove(0)
@@ -143,19 +143,6 @@ test "the line agrees with a plain list" (steps: List<Step>) {
       }
     }
   }
-}
-
-test "a home that doesn't answer sits out more and more turns, until it does" {
-  var driver = Driver()
-  _ = driver.home_with(2)
-  _ = driver.home_with(9)
-  for (burst_id, skipped) in [(0, 1), (3, 2)] {
-    Card.transmit.answer_next(Report { burst_id, attempts: [2, 1, 1, 1], arrived: 0 })
-    expect driver.serve_next().map(turn => Int(turn.home)) == 0
-    for _ in 0..=skipped { expect driver.serve_next().map(turn => Int(turn.home)) == 1 }
-  }
-
-  expect driver.drain() == [0, 1, 0, 1, 1, 1]
 }
 
 // Never hears from home 0, and delivers the oldest frame of each burst to any other.
@@ -182,12 +169,18 @@ fn Driver.turns_of_other(edit self, other: HomeId) -> Int {
   }
 }
 
-test "a silent home never sits out more than 32 turns" {
+test "a silent home gets a tenth of the air" {
   var driver = Driver()
-  _ = driver.home_with(1)
-  other = driver.home_with(1)
-  expect driver.turns_of_other(other) == 0
-  for run in 1..=100 { expect driver.turns_of_other(other) == 1 + min(run, 32) }
+  silent = driver.home_with(1)
+  other = driver.add_home(Settings { window: 1 })
+  for _ in 0..100 { _ = driver.turns_of_other(other) }
+
+  // Both send one frame at a time, but the silent home makes five tries of it, and the other one.
+  before = [silent, other].map(id => driver.home(id).totals.airtime_ns)
+  for _ in 0..100 { expect driver.turns_of_other(other) >= 45 }
+  silent_ns = driver.home(silent).totals.airtime_ns - before[0]
+  other_ns = driver.home(other).totals.airtime_ns - before[1]
+  expect (other_ns - 9 * silent_ns).abs() < 1_000_000
 }
 
 test "a reset lets a silent home have its next turn" {

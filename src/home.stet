@@ -374,7 +374,7 @@ pub fn Home.cancel_burst(edit self) {
   @in_flight = none
 }
 
-fn was_tried(report: Report) -> Bool { report.attempts != [0; 4] }
+pub fn was_tried(report: Report) -> Bool { report.attempts != [0; 4] }
 
 // Just the missing frames that are in the report's bitmap left the queue, and were delivered.
 pub spec fn delivers(report: Report, delivered: Frames, before: Frames, after: Frames) -> Bool {

@@ -48,23 +48,39 @@ ScriptedCard is Card {
 type Model {
   homes: List<Home>,
   line: List<Int> = [],
-  sitting_out: List<Int>,
+  silent: List<Int> = [],
+  silent_credit_ns: Int = 0,
   ids: BurstIds = BurstIds(),
 }
 
-// Takes homes from the line until one has its turn and something to send.
-fn Model.next_home(edit self) -> Int? {
-  while not @line.is_empty() {
-    which = @line.remove(0)
-    if @sitting_out[which] > 0 {
-      @sitting_out[which] -= 1
-      @line.push(which)
-    } else if @homes[which].missing().count() > 0 {
-      return which
-    }
+fn Model.are_silent_due(self) -> Bool { not @silent.is_empty() and @silent_credit_ns > 0 }
+
+fn Model.next_home(self) -> Int? {
+  if @are_silent_due() or @line.is_empty() { @silent.first() } else { @line.first() }
+}
+
+fn Model.withdraw(edit self, which: Int) {
+  @line.retain(other => other != which)
+  @silent.retain(other => other != which)
+}
+
+fn Model.end_turn(edit self, which: Int, cost_ns: Int) {
+  was_silent = @silent.has(which)
+  @withdraw(which)
+  if not was_silent {
+    @silent_credit_ns += cost_ns
+    if @silent.is_empty() and @silent_credit_ns > 0 { @silent_credit_ns = 0 }
+  } else if @line.is_empty() {
+    @silent_credit_ns -= (9 * cost_ns).clamp(0, max(@silent_credit_ns, 0))
+  } else {
+    @silent_credit_ns -= 9 * cost_ns
   }
 
-  none
+  if @homes[which].totals.unanswered_run >= 4 {
+    @silent.push(which)
+  } else if @homes[which].missing().count() > 0 {
+    @line.push(which)
+  }
 }
 
 // Serves one turn in both, and expects the same burst on the air and the same outcome.
@@ -78,6 +94,7 @@ fn Model.serve(edit self, edit driver: Driver, behavior: Behavior) {
 
   edit home = @homes[which]
   burst = home.start_burst(edit @ids) else panic("it has a frame to send")
+  airtime_before_ns = home.totals.airtime_ns
   if behavior is :misreports {
     home.cancel_burst()
     with Card = edit card {
@@ -88,33 +105,34 @@ fn Model.serve(edit self, edit driver: Driver, behavior: Behavior) {
     delivered = home.finish_burst(behavior.report(burst))
     turn = with Card = edit card { driver.serve_next() }
     expect turn.map(served => (Int(served.home), served.delivered)) == (which, delivered)
-    @sitting_out[which] = min(home.totals.unanswered_run, 32)
   }
 
   expect card.sent == (which, burst)
-  if home.missing().count() > 0 { @line.push(which) }
+  cost_ns = match behavior {
+    :answers(_) | :is_silent => home.totals.airtime_ns - airtime_before_ns
+    :never_sends | :misreports => burst.chain.worst_case_ns(burst.bytes)
+  }
+
+  @end_turn(which, cost_ns)
 }
 
 test "a driver agrees with a plain list of homes" (steps: List<Step>) {
   var driver = Driver()
   ids = List.filled_by(home_count, _ => driver.add_home())
-  var model = Model {
-    homes: List.filled(home_count, Home()),
-    sitting_out: List.filled(home_count, 0),
-  }
-
+  var model = Model { homes: List.filled(home_count, Home()) }
   for step in steps {
     match step {
       :enqueue(which, size, count) => for _ in 0..=count % 70 {
+        was_idle = model.homes[which].missing().count() == 0
         number = model.homes[which].enqueue(size)
         expect driver.enqueue(ids[which], size) == number
-        if number is not none { model.line.push_unique(which) }
+        if was_idle { model.line.push(which) }
       }
       :reset(which, window, extra_us, probe_percent) => {
         settings = Settings { window, time_limit_us: 16_000 + 4 * u32(extra_us), probe_percent }
         expect driver.reset_home(ids[which], settings) == model.homes[which].missing()
         model.homes[which] = Home(settings)
-        model.sitting_out[which] = 0
+        model.withdraw(which)
       }
       :serve(behavior, turns) => for _ in 0..=turns { model.serve(edit driver, behavior) }
     }
