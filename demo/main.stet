@@ -12,22 +12,26 @@ const places: List<Place> = [
 
 const spell_ns = 10_000_000_000
 
-// Keeps every queue full for one spell of weather.
-fn run_spell(edit driver: Driver, edit card: SimulatedCard, ids: [HomeId]) {
+// Keeps every queue full for one spell of weather, and returns the speed that each home used most.
+// The speed at the end would say less, since one lost answer can lower it for a moment.
+fn run_spell(edit driver: Driver, edit card: SimulatedCard, ids: [HomeId]) -> List<Rate> {
+  var turns_at = Map<(HomeId, Rate), Int>()
   end = card.elapsed_ns + spell_ns
   while card.elapsed_ns < end {
     for id in ids {
       while driver.enqueue(id, 1500) is not none {}
     }
 
-    _ = with Card = edit card { driver.serve_next() }
+    turn = with Card = edit card { driver.serve_next() }
+    if turn?.home is some(id) { turns_at.increment((id, driver.home(id).best_rate())) }
   }
+
+  ids.map(id => Rate.all.max_by(rate => turns_at.get((id, rate)) else 0) else panic("no speeds"))
 }
 
 fn mbits(rate: Rate) -> Text { (F64(rate.kbps) / 1000.0).to_fixed(1) }
 
-fn summary(name: Str, home: Home, before: Totals) -> Text {
-  best = home.best_rate()
+fn summary(name: Str, home: Home, best: Rate, before: Totals) -> Text {
   delivered = home.totals.delivered - before.delivered
   resent = home.totals.resent - before.resent
   probing = 100.0 * F64(home.probe_airtime_ns()) / F64(home.totals.airtime_ns)
@@ -61,10 +65,10 @@ fn main() {
     }
 
     before = ids.map(id => driver.home(id).totals)
-    run_spell(edit driver, edit card, ids)
+    speeds = run_spell(edit driver, edit card, ids)
     Console.print(row(weather, ["Mbit/s", "success", "delivered", "resent", "probing"]))
     for index, place in places {
-      Console.print(summary(place.name, driver.home(ids[index]), before[index]))
+      Console.print(summary(place.name, driver.home(ids[index]), speeds[index], before[index]))
     }
   }
 }
