@@ -216,7 +216,7 @@ pub fn Driver.serve_next(edit self) -> Turn? fails CardFault uses Card {
     }
   }
 
-  id = HomeId.at(@slots, try @scheduler.next_home())
+  id = HomeId.at(@slots, try @scheduler.start_turn())
   edit slot = @slots[id]
   var ids = homes.ids_from(@next_burst_id)
   burst = slot.home.start_burst(edit ids) else panic("a home that gets a turn has a frame")

@@ -117,34 +117,6 @@ test "a reset takes up each of the new settings, and forgets the rest" {
   expect driver.home(id) == Home(settings)
 }
 
-type Which = Int where 0 <= it < 4
-type Step = enqueue(Which) | reset(Which) | serve
-
-test "the line agrees with a plain list" (steps: List<Step>) {
-  var driver = Driver(), line = List<Int>(), queued = [0; 4]
-  ids = List.filled_by(4, _ => driver.add_home())
-  for step in steps {
-    match step {
-      :enqueue(which) => if driver.enqueue(ids[which], 100) is not none {
-        queued[which] += 1
-        line.push_unique(which)
-      }
-      :reset(which) => {
-        expect driver.reset_home(ids[which], Settings {}).count() == queued[which]
-        queued[which] = 0
-        line.retain(other => other != which)
-      }
-      :serve => {
-        expect driver.serve_next().map(turn => Int(turn.home)) == line.first()
-        if line.is_empty() { continue }
-        served = line.remove(0)
-        queued[served] -= 1
-        if queued[served] > 0 { line.push(served) }
-      }
-    }
-  }
-}
-
 // Never hears from home 0, and delivers the oldest frame of each burst to any other.
 type DeadLinkCard {}
 

@@ -5,7 +5,7 @@ import ratepicker {
   WindowSize,
 }
 
-const home_count = 3
+const home_count = 4
 
 type Which = Int where 0 <= it < home_count
 
@@ -47,7 +47,9 @@ ScriptedCard is Card {
 
 type Model {
   homes: List<Home>,
-  line: List<Int> = [],
+  balances_ns: List<Int> = List.filled(home_count, 16_000_000),
+  this_round: List<Int> = [],
+  next_round: List<Int> = [],
   silent: List<Int> = [],
   silent_credit_ns: Int = 0,
   ids: BurstIds = BurstIds(),
@@ -55,12 +57,33 @@ type Model {
 
 fn Model.are_silent_due(self) -> Bool { not @silent.is_empty() and @silent_credit_ns > 0 }
 
-fn Model.next_home(self) -> Int? {
-  if @are_silent_due() or @line.is_empty() { @silent.first() } else { @line.first() }
+fn Model.pass_round(edit self) {
+  for edit balance_ns in @balances_ns { balance_ns = min(balance_ns + 1_000_000, 16_000_000) }
+}
+
+fn Model.has_busy_home(self) -> Bool { not (@this_round + @next_round).is_empty() }
+
+fn Model.line_up(edit self, which: Int) {
+  if @balances_ns[which] < 0 { @next_round.push(which) } else { @this_round.push(which) }
+}
+
+fn Model.next_home(edit self) -> Int? {
+  if @are_silent_due() or not @has_busy_home() { return @silent.first() }
+  loop {
+    while not @this_round.is_empty() {
+      which = @this_round.remove(0)
+      if @balances_ns[which] >= 0 { return which }
+      @next_round.push(which)
+    }
+
+    @pass_round()
+    @this_round = replace(edit @next_round, [])
+  }
 }
 
 fn Model.withdraw(edit self, which: Int) {
-  @line.retain(other => other != which)
+  @this_round.retain(other => other != which)
+  @next_round.retain(other => other != which)
   @silent.retain(other => other != which)
 }
 
@@ -68,18 +91,24 @@ fn Model.end_turn(edit self, which: Int, cost_ns: Int) {
   was_silent = @silent.has(which)
   @withdraw(which)
   if not was_silent {
+    @balances_ns[which] -= cost_ns
+    if not @has_busy_home() and not @are_silent_due() {
+      while @balances_ns[which] + 1_000_000 <= 16_000_000 { @pass_round() }
+    }
+
     @silent_credit_ns += cost_ns
     if @silent.is_empty() and @silent_credit_ns > 0 { @silent_credit_ns = 0 }
-  } else if @line.is_empty() {
-    @silent_credit_ns -= (9 * cost_ns).clamp(0, max(@silent_credit_ns, 0))
-  } else {
+  } else if @has_busy_home() {
     @silent_credit_ns -= 9 * cost_ns
+  } else {
+    @silent_credit_ns -= (9 * cost_ns).clamp(0, max(@silent_credit_ns, 0))
+    for _ in 0..cost_ns by 1_000_000 { @pass_round() }
   }
 
   if @homes[which].totals.unanswered_run >= 4 {
     @silent.push(which)
   } else if @homes[which].missing().count() > 0 {
-    @line.push(which)
+    @line_up(which)
   }
 }
 
@@ -126,7 +155,7 @@ test "a driver agrees with a plain list of homes" (steps: List<Step>) {
         was_idle = model.homes[which].missing().count() == 0
         number = model.homes[which].enqueue(size)
         expect driver.enqueue(ids[which], size) == number
-        if was_idle { model.line.push(which) }
+        if was_idle { model.line_up(which) }
       }
       :reset(which, window, extra_us, probe_percent) => {
         settings = Settings { window, time_limit_us: 16_000 + 4 * u32(extra_us), probe_percent }

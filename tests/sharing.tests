@@ -1,5 +1,5 @@
 // How homes share the air on the simulated card.
-import ratepicker { Card, Driver, HomeId, Settings, Totals, Turn }
+import ratepicker { Burst, Card, Driver, HomeId, Report, Settings, Totals, Turn }
 import ratepicker/simulated { Link, SimulatedCard }
 
 type Village { driver: Driver = Driver(), card: SimulatedCard, refilled: List<HomeId> = [] }
@@ -12,6 +12,12 @@ fn Village.add(edit self, snr_db: F64, settings: Settings = Settings {}) -> Home
   @card.connect(id, Link { snr_db }, settings.window)
   @refilled.push(id)
   id
+}
+
+fn Village.reset(edit self, id: HomeId, snr_db: F64) {
+  settings = @driver.home(id).settings
+  _ = @driver.reset_home(id, settings)
+  @card.connect(id, Link { snr_db }, settings.window)
 }
 
 fn Village.refill(edit self) {
@@ -58,6 +64,9 @@ fn Stretch.mbits(self, id: HomeId) -> F64 {
   F64(@of(id).delivered * 1500 * 8) * 1000.0 / F64(@elapsed_ns)
 }
 
+// On a weak link, a burst then holds the air for about a tenth of a second.
+const long_bursts = Settings { time_limit_us: 500_000 }
+
 test "ten silent homes share a tenth of the air, and one that answers leaves them" {
   var village = Village(each(1..=3))
   near = village.add(28.0)
@@ -89,4 +98,115 @@ test "a lone silent home gets every turn" {
   }
 
   expect driver.home(dark).missing().numbers().list() == [0]
+}
+
+test "a near home and a distant one each get half of the air" {
+  var village = Village(each(1..=3))
+  near = village.add(28.0)
+  far = village.add(4.0)
+  stretch = village.measure()
+  expect [near, far].all(id => 48.0 <= stretch.percent(id) <= 52.0)
+  expect stretch.mbits(near) >= 25.0 and stretch.mbits(far) >= 2.1
+}
+
+test "a home's window and time limit make no difference to its share" {
+  var village = Village(each(1..=3))
+  ids = [
+    village.add(28.0, Settings { window: 1 }),
+    village.add(28.0),
+    village.add(4.0, long_bursts),
+  ]
+  _ = village.run(5)
+  stretch = village.run(30)
+  expect ids.all(id => 30.0 <= stretch.percent(id) <= 37.0)
+}
+
+test "a home saves up nothing in an idle minute, and the other owes nothing for it" {
+  var village = Village(each(1..=3))
+  first = village.add(28.0)
+  second = village.add(28.0)
+  _ = village.run(2)
+  village.refilled = [first]
+  _ = village.run(60)
+  village.refilled = [first, second]
+  stretch = village.run(1)
+  expect [first, second].all(id => 45.0 <= stretch.percent(id) <= 55.0)
+}
+
+test "a home owes nothing for a long burst that it sent while it was alone" {
+  var village = Village(each(1..=3))
+  far = village.add(4.0, long_bursts)
+  _ = village.run(5)
+  _ = village.add(28.0)
+  expect [village.serve(), village.serve()].any(turn => turn.home == far)
+}
+
+test "a debt is paid off while its home is idle, even if just one other home uses the air" {
+  var village = Village(each(1..=3))
+  far = village.add(4.0, long_bursts)
+  near = village.add(each(28.0, -20.0))
+  _ = village.run(2)
+  while village.serve().home != far {}
+  village.reset(far, 4.0)
+  village.refilled = [near]
+  _ = village.run(1)
+  village.refilled = [far, near]
+  expect [village.serve(), village.serve()].any(turn => turn.home == far)
+}
+
+test "a reset after each burst doesn't wipe out what a home owes" {
+  var village = Village(each(1..=3))
+  far = village.add(4.0, long_bursts)
+  _ = village.add(28.0)
+  var far_ns = 0
+  while village.card.elapsed_ns < 10_000_000_000 {
+    if village.serve().home == far {
+      far_ns += village.driver.home(far).totals.airtime_ns
+      village.reset(far, 4.0)
+    }
+  }
+
+  expect 4_800_000_000 <= far_ns <= 5_200_000_000
+}
+
+// Quotes the wrong burst in every report for one home, and counts that home's bursts with every
+// retry.
+type MisquotingCard { card: SimulatedCard, victim: HomeId, bursts: Int = 0, counted_ns: Int = 0 }
+
+MisquotingCard is Card {
+  fn transmit(edit self, home: HomeId, burst: Burst) -> Report {
+    if home != @victim {
+      return with Card = edit @card { Card.transmit(home, burst) }
+    }
+
+    @bursts += 1
+    @counted_ns += burst.chain.worst_case_ns(burst.bytes)
+    Report { burst_id: burst.id + 1, attempts: [1, 0, 0, 0], arrived: burst.frames.bits }
+  }
+}
+
+test "a burst whose report is refused counts with every retry, but not in the statistics" {
+  var village = Village(each(1..=3))
+  first = village.add(28.0)
+  second = village.add(28.0)
+  var card = MisquotingCard { card: village.card, victim: second }, faults = 0
+  for (seconds, is_measured) in [(5, false), (10, true)] {
+    card.counted_ns = 0
+    end_ns = village.driver.home(first).totals.airtime_ns + seconds * 1_000_000_000
+    while village.driver.home(first).totals.airtime_ns < end_ns {
+      village.refill()
+      with Card = edit card {
+        _ = village.driver.serve_next() catch fault {
+          expect fault.home == second
+          faults += 1
+        }
+      }
+    }
+
+    if is_measured { expect 9_500_000_000 <= card.counted_ns <= 10_500_000_000 }
+  }
+
+  home = village.driver.home(second)
+  expect faults == card.bursts and home.totals.airtime_ns == 0
+  expect home.missing().first == 0 and home.missing().count() == 64
 }

@@ -1,0 +1,40 @@
+// What one home has saved up or owes, in nanoseconds of airtime.
+
+// What each round pays a home.
+pub const quantum_ns = 1_000_000
+
+// The most that a home can save up.
+pub const max_balance_ns = 16_000_000
+
+// Five tries of the longest burst at the slowest speed.
+pub const max_cost_ns = 925_000_000
+
+// What a burst counts for. The least is one try.
+pub type Cost = Int where 300_000 <= it <= max_cost_ns
+
+// A home only gets a turn while it isn't in debt, so it never owes more than one burst.
+pub type Balance = Int where -max_cost_ns <= it <= max_balance_ns
+
+// This many rounds fill any account.
+const rounds_to_fill = (max_cost_ns + max_balance_ns) / quantum_ns
+
+// Every round pays every home, but that would take a step for each. So an account has its balance
+// as of some round, and the pay since then is added when it's read.
+pub type Account { balance_ns: Balance = max_balance_ns, as_of: Size }
+
+pub fn Account.new(round: Size) -> Account { Account { as_of: round } }
+
+pub fn Account.balance(self, round: Size) -> Balance {
+  rounds = min(round - @as_of, rounds_to_fill)
+  min(@balance_ns + rounds * quantum_ns, max_balance_ns)
+}
+
+// How many more rounds' pay it could take without losing any.
+pub fn Account.room_in_rounds(self, round: Size) -> Size {
+  (max_balance_ns - @balance(round)) / quantum_ns
+}
+
+pub fn Account.charge(edit self, round: Size, cost_ns: Cost) {
+  @balance_ns = @balance(round) - cost_ns
+  @as_of = round
+}
