@@ -1,11 +1,13 @@
 // A wireless card driver that learns which speeds work for each neighbor, fills the card's retry
 // chains, and resends only the missing parts of a burst.
 //
-// A Driver serves many homes in turn, through the Card port. If your card reports by interrupt, or
-// you have a scheduler of your own, use a Home for each neighbor and one BurstIds for the card.
+// A Driver shares the air among many homes, through the Card port. If your card reports by
+// interrupt, or you have a scheduler of your own, use a Home for each neighbor and one BurstIds for
+// the card.
 
 pub module
 
+import ./src/account
 import ./src/burst as bursts
 import ./src/home as homes
 import ./src/learner
@@ -39,6 +41,7 @@ pub type Chain = rates.Chain
 pub type FrameSize = rates.FrameSize
 pub type Frames = window.Frames
 pub type WindowSize = window.WindowSize
+pub type Weight = account.Weight
 
 pub type HomeId = index of Driver.slots
 
@@ -110,20 +113,31 @@ pub fn Driver.new() -> Driver {
 }
 
 // Homes are numbered from 0, in the order that they're added. Only this call allocates.
-pub fn Driver.add_home(edit self, settings: Settings = Settings {}) -> HomeId {
+pub fn Driver.add_home(edit self, settings: Settings = Settings {}, weight: Weight = 1) -> HomeId {
   claim Int(result) == old @slots.size and identical(@home(result), Home(settings))
   claim identical(@slots[..Int(result)], old @slots[..])
 
   @slots.push(Slot { home: Home(settings) })
-  @scheduler.add_home()
+  @scheduler.add_home(weight)
   HomeId.at(@slots, @slots.size - 1)
 }
 
 // A home's queue and statistics.
 pub fn Driver.home(self, id: HomeId) -> read Home { @slots[id].home }
 
+// Busy homes get airtime in proportion to their weights.
+pub fn Driver.weight(self, id: HomeId) -> Weight { @scheduler.weight(Int(id)) }
+
+// The home keeps its frames, its statistics and what it owes the others.
+pub fn Driver.set_weight(edit self, id: HomeId, weight: Weight) {
+  claim never allocates
+  claim @weight(id) == weight and @has_homes_of(old self)
+
+  @scheduler.set_weight(Int(id), weight)
+}
+
 // Starts a home afresh from frame 0, as when its radio has rejoined with an empty window. Returns
-// the frames that this drops.
+// the frames that this drops. The home keeps its weight, and what it owes the others.
 pub fn Driver.reset_home(edit self, id: HomeId, settings: Settings) -> Frames {
   claim never allocates
   claim identical(@home(id), Home(settings))

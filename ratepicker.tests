@@ -32,6 +32,12 @@ test "busy homes take turns, and idle ones get none" {
   expect ids.map(id => driver.home(id).totals.delivered) == [3, 0, 2, 2]
 }
 
+test "a home's weight is 1 unless it's given one" {
+  var driver = Driver()
+  ids = [driver.add_home(), driver.add_home(weight: 16), driver.add_home(Settings {}, 3)]
+  expect ids.map(id => Int(driver.weight(id))) == [1, 16, 3]
+}
+
 test "a bad report costs its home a turn, and no frames" {
   var driver = Driver()
   first = driver.home_with(1)

@@ -1,9 +1,12 @@
 // What one home has saved up or owes, in nanoseconds of airtime.
 
-// What each round pays a home.
+// A home's share of the air, compared with the others'.
+pub type Weight = Int where 1 <= it <= 16
+
+// What each round pays a home for each unit of its weight.
 pub const quantum_ns = 1_000_000
 
-// The most that a home can save up.
+// The most that a home can save up. It has to hold a round's pay at the highest weight.
 pub const max_balance_ns = 16_000_000
 
 // Five tries of the longest burst at the slowest speed.
@@ -20,21 +23,26 @@ const rounds_to_fill = (max_cost_ns + max_balance_ns) / quantum_ns
 
 // Every round pays every home, but that would take a step for each. So an account has its balance
 // as of some round, and the pay since then is added when it's read.
-pub type Account { balance_ns: Balance = max_balance_ns, as_of: Size }
+pub type Account { pub readonly weight: Weight, balance_ns: Balance = max_balance_ns, as_of: Size }
 
-pub fn Account.new(round: Size) -> Account { Account { as_of: round } }
+pub fn Account.new(round: Size, weight: Weight) -> Account { Account { weight, as_of: round } }
 
 pub fn Account.balance(self, round: Size) -> Balance {
   rounds = min(round - @as_of, rounds_to_fill)
-  min(@balance_ns + rounds * quantum_ns, max_balance_ns)
+  min(@balance_ns + rounds * @weight * quantum_ns, max_balance_ns)
 }
 
 // How many more rounds' pay it could take without losing any.
 pub fn Account.room_in_rounds(self, round: Size) -> Size {
-  (max_balance_ns - @balance(round)) / quantum_ns
+  (max_balance_ns - @balance(round)) / (@weight * quantum_ns)
 }
 
 pub fn Account.charge(edit self, round: Size, cost_ns: Cost) {
   @balance_ns = @balance(round) - cost_ns
   @as_of = round
+}
+
+// The rounds so far are paid at the old weight.
+pub fn Account.set_weight(edit self, round: Size, weight: Weight) {
+  self = Account { weight, balance_ns: @balance(round), as_of: round }
 }

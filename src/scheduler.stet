@@ -2,7 +2,7 @@
 //
 // It's deficit round robin. A burst's airtime is only known afterward, so a home may start one with
 // any balance that isn't a debt, and then waits for as many rounds as it takes to pay it off.
-import ./account { Account, Cost, quantum_ns }
+import ./account { Account, Cost, Weight, quantum_ns }
 import ./line { Line }
 
 // The silent homes get one part of the air for every this many that the others get.
@@ -25,11 +25,17 @@ pub type Scheduler {
 pub fn Scheduler.new() -> Scheduler { Scheduler {} }
 
 // Adds an idle home. Homes are numbered from 0.
-pub fn Scheduler.add_home(edit self) {
-  @accounts.push(Account(@round))
+pub fn Scheduler.add_home(edit self, weight: Weight) {
+  @accounts.push(Account(@round, weight))
   @this_round.add_home()
   @next_round.add_home()
   @silent.add_home()
+}
+
+pub fn Scheduler.weight(self, home: Size) -> Weight { @accounts[home].weight }
+
+pub fn Scheduler.set_weight(edit self, home: Size, weight: Weight) {
+  @accounts[home].set_weight(@round, weight)
 }
 
 fn Scheduler.balance(self, home: Size) -> Int { @accounts[home].balance(@round) }

@@ -2,7 +2,7 @@
 // anything. plain.tests checks the Homes themselves.
 import ratepicker {
   Burst, BurstIds, Card, CardFault, Driver, FrameSize, Home, HomeId, Percent, Report, Settings,
-  WindowSize,
+  Weight, WindowSize,
 }
 
 const home_count = 4
@@ -15,6 +15,7 @@ type Behavior = answers(u64) | is_silent | never_sends | misreports
 type Step =
   | enqueue(Which, FrameSize, u8)
   | reset(Which, WindowSize, u16, Percent)
+  | set_weight(Which, Weight)
   | serve(Behavior, u8)
 
 fn Behavior.report(self, burst: Burst) -> Report {
@@ -47,6 +48,7 @@ ScriptedCard is Card {
 
 type Model {
   homes: List<Home>,
+  weights: List<Int>,
   balances_ns: List<Int> = List.filled(home_count, 16_000_000),
   this_round: List<Int> = [],
   next_round: List<Int> = [],
@@ -58,7 +60,9 @@ type Model {
 fn Model.are_silent_due(self) -> Bool { not @silent.is_empty() and @silent_credit_ns > 0 }
 
 fn Model.pass_round(edit self) {
-  for edit balance_ns in @balances_ns { balance_ns = min(balance_ns + 1_000_000, 16_000_000) }
+  for which, weight in @weights {
+    @balances_ns[which] = min(@balances_ns[which] + weight * 1_000_000, 16_000_000)
+  }
 }
 
 fn Model.has_busy_home(self) -> Bool { not (@this_round + @next_round).is_empty() }
@@ -93,7 +97,7 @@ fn Model.end_turn(edit self, which: Int, cost_ns: Int) {
   if not was_silent {
     @balances_ns[which] -= cost_ns
     if not @has_busy_home() and not @are_silent_due() {
-      while @balances_ns[which] + 1_000_000 <= 16_000_000 { @pass_round() }
+      while @balances_ns[which] + @weights[which] * 1_000_000 <= 16_000_000 { @pass_round() }
     }
 
     @silent_credit_ns += cost_ns
@@ -145,10 +149,17 @@ fn Model.serve(edit self, edit driver: Driver, behavior: Behavior) {
   @end_turn(which, cost_ns)
 }
 
-test "a driver agrees with a plain list of homes" (steps: List<Step>) {
+test "a driver agrees with a plain list of homes" (
+  weights: [Weight; home_count],
+  steps: List<Step>,
+) {
   var driver = Driver()
-  ids = List.filled_by(home_count, _ => driver.add_home())
-  var model = Model { homes: List.filled(home_count, Home()) }
+  ids = weights.map(weight => driver.add_home(weight: weight))
+  var model = Model {
+    homes: List.filled(home_count, Home()),
+    weights: weights.map(weight => Int(weight)),
+  }
+
   for step in steps {
     match step {
       :enqueue(which, size, count) => for _ in 0..=count % 70 {
@@ -163,9 +174,15 @@ test "a driver agrees with a plain list of homes" (steps: List<Step>) {
         model.homes[which] = Home(settings)
         model.withdraw(which)
       }
+      :set_weight(which, weight) => {
+        driver.set_weight(ids[which], weight)
+        model.weights[which] = weight
+      }
       :serve(behavior, turns) => for _ in 0..=turns { model.serve(edit driver, behavior) }
     }
 
-    for which, id in ids { expect driver.home(id) == model.homes[which] }
+    for which, id in ids {
+      expect driver.home(id) == model.homes[which] and driver.weight(id) == model.weights[which]
+    }
   }
 }

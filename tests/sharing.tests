@@ -1,5 +1,5 @@
 // How homes share the air on the simulated card.
-import ratepicker { Burst, Card, Driver, HomeId, Report, Settings, Totals, Turn }
+import ratepicker { Burst, Card, Driver, HomeId, Report, Settings, Totals, Turn, Weight }
 import ratepicker/simulated { Link, SimulatedCard }
 
 type Village { driver: Driver = Driver(), card: SimulatedCard, refilled: List<HomeId> = [] }
@@ -7,8 +7,13 @@ type Village { driver: Driver = Driver(), card: SimulatedCard, refilled: List<Ho
 fn Village.new(seed: Int) -> Village { Village { card: SimulatedCard(seed) } }
 
 // Adds a home whose queue is refilled before each turn.
-fn Village.add(edit self, snr_db: F64, settings: Settings = Settings {}) -> HomeId {
-  id = @driver.add_home(settings)
+fn Village.add(
+  edit self,
+  snr_db: F64,
+  settings: Settings = Settings {},
+  weight: Weight = 1,
+) -> HomeId {
+  id = @driver.add_home(settings, weight)
   @card.connect(id, Link { snr_db }, settings.window)
   @refilled.push(id)
   id
@@ -70,7 +75,7 @@ const long_bursts = Settings { time_limit_us: 500_000 }
 test "ten silent homes share a tenth of the air, and one that answers leaves them" {
   var village = Village(each(1..=3))
   near = village.add(28.0)
-  dark = List.filled_by(10, _ => village.add(-20.0))
+  dark = List.filled_by(10, _ => village.add(-20.0, weight: 16))
   stretch = village.measure()
   expect 88.0 <= stretch.percent(near) <= 92.0 and stretch.mbits(near) >= 46.0
   for id in dark {
@@ -84,6 +89,9 @@ test "ten silent homes share a tenth of the air, and one that answers leaves the
     _ = village.serve()
     expect village.card.elapsed_ns - start_ns <= 2_000_000_000
   }
+
+  _ = village.run(3)
+  expect 82.0 <= village.run(10).percent(back) <= 88.0
 }
 
 test "a lone silent home gets every turn" {
@@ -107,6 +115,26 @@ test "a near home and a distant one each get half of the air" {
   stretch = village.measure()
   expect [near, far].all(id => 48.0 <= stretch.percent(id) <= 52.0)
   expect stretch.mbits(near) >= 25.0 and stretch.mbits(far) >= 2.1
+}
+
+test "a clinic gets air by its weight, which can change and outlasts a reset" {
+  var village = Village(each(1..=3))
+  clinic = village.add(10.0, weight: 4)
+  houses = [village.add(28.0), village.add(4.0)]
+  weighted = village.measure()
+  expect 64.0 <= weighted.percent(clinic) <= 69.0
+  expect houses.all(id => 15.0 <= weighted.percent(id) <= 19.0)
+
+  before = copy village.driver.home(clinic)
+  village.driver.set_weight(clinic, 1)
+  expect village.driver.home(clinic) == before and village.driver.weight(clinic) == 1
+  _ = village.run(1)
+  even = village.run(10)
+  expect [clinic, houses[0], houses[1]].all(id => 31.0 <= even.percent(id) <= 36.0)
+
+  village.driver.set_weight(clinic, 7)
+  village.reset(clinic, 10.0)
+  expect village.driver.weight(clinic) == 7
 }
 
 test "a home's window and time limit make no difference to its share" {
@@ -154,7 +182,7 @@ test "a debt is paid off while its home is idle, even if just one other home use
   expect [village.serve(), village.serve()].any(turn => turn.home == far)
 }
 
-test "a reset after each burst doesn't wipe out what a home owes" {
+test "a reset or a new weight after each burst doesn't wipe out what a home owes" {
   var village = Village(each(1..=3))
   far = village.add(4.0, long_bursts)
   _ = village.add(28.0)
@@ -162,7 +190,9 @@ test "a reset after each burst doesn't wipe out what a home owes" {
   while village.card.elapsed_ns < 10_000_000_000 {
     if village.serve().home == far {
       far_ns += village.driver.home(far).totals.airtime_ns
+      village.driver.set_weight(far, 16)
       village.reset(far, 4.0)
+      village.driver.set_weight(far, 1)
     }
   }
 
