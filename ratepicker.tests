@@ -168,7 +168,7 @@ test "a reset lets a silent home have its next turn" {
   for _ in 0..10 { _ = driver.turns_of_other(other) }
   _ = driver.reset_home(silent, Settings {})
   _ = driver.enqueue(silent, 100)
-  expect driver.turns_of_other(other) == 1
+  expect driver.turns_of_other(other) == 0
 }
 
 test "a home keeps its frames through 100,000 unanswered bursts" {

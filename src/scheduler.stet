@@ -15,6 +15,7 @@ pub type Standing = idle | busy | silent
 pub type Scheduler {
   accounts: List<Account> = [],
   round: Size = 0,
+  light: Line = Line(),
   this_round: Line = Line(),
   next_round: Line = Line(),  // Homes that are in debt.
   silent: Line = Line(),
@@ -27,6 +28,7 @@ pub fn Scheduler.new() -> Scheduler { Scheduler {} }
 // Adds an idle home. Homes are numbered from 0.
 pub fn Scheduler.add_home(edit self, weight: Weight) {
   @accounts.push(Account(@round, weight))
+  @light.add_home()
   @this_round.add_home()
   @next_round.add_home()
   @silent.add_home()
@@ -40,13 +42,14 @@ pub fn Scheduler.set_weight(edit self, home: Size, weight: Weight) {
 
 fn Scheduler.balance(self, home: Size) -> Int { @accounts[home].balance(@round) }
 
-// Puts an idle home in line, now that it has a frame.
+// Puts an idle home in line, now that it has a frame. It's light unless it's in debt.
 pub fn Scheduler.wake(edit self, home: Size) {
-  if @balance(home) >= 0 { @this_round.join(home) } else { @next_round.join(home) }
+  if @balance(home) >= 0 { @light.join(home) } else { @next_round.join(home) }
 }
 
 // Makes a home idle, whatever it was.
 pub fn Scheduler.withdraw(edit self, home: Size) {
+  @light.remove(home)
   @this_round.remove(home)
   @next_round.remove(home)
   @silent.remove(home)
@@ -54,16 +57,15 @@ pub fn Scheduler.withdraw(edit self, home: Size) {
 
 // Whether any home that isn't silent has a frame.
 fn Scheduler.has_busy_home(self) -> Bool {
-  @this_round.front is not none or @next_round.front is not none
+  @light.front is not none or @this_round.front is not none or @next_round.front is not none
 }
 
 fn Scheduler.are_silent_due(self) -> Bool { @silent.front is not none and @silent_credit_ns > 0 }
 
-fn Scheduler.is_silent_turn(self) -> Bool { @are_silent_due() or not @has_busy_home() }
-
 // Moves the lines on to the home whose turn it is, or returns none if all are idle.
 pub fn Scheduler.start_turn(edit self) -> Size? {
-  if @is_silent_turn() { return @silent.front }
+  if @light.front is some(home) { return home }
+  if @are_silent_due() or not @has_busy_home() { return @silent.front }
 
   loop {
     if @this_round.front is none {
@@ -80,13 +82,13 @@ pub fn Scheduler.start_turn(edit self) -> Size? {
 
 // Charges for the burst of the home whose turn it was, and puts it back in line as it now stands.
 pub fn Scheduler.end_turn(edit self, home: Size, cost_ns: Cost, standing: Standing) {
-  was_silent = @is_silent_turn()
+  was_silent = @silent.front == home
   @withdraw(home)
   if was_silent { @charge_silent(cost_ns) } else { @charge(home, cost_ns) }
 
   match standing {
     :idle => {}
-    :busy => @wake(home)
+    :busy => if @balance(home) >= 0 { @this_round.join(home) } else { @next_round.join(home) }
     :silent => @silent.join(home)
   }
 }

@@ -17,6 +17,7 @@ type Step =
   | reset(Which, WindowSize, u16, Percent)
   | set_weight(Which, Weight)
   | serve(Behavior, u8)
+  | trickle(Which, FrameSize, u8)  // A frame is queued before each of some turns.
 
 fn Behavior.report(self, burst: Burst) -> Report {
   unsent = Report { burst_id: burst.id, attempts: [0; 4], arrived: 0 }
@@ -50,6 +51,7 @@ type Model {
   homes: List<Home>,
   weights: List<Int>,
   balances_ns: List<Int> = List.filled(home_count, 16_000_000),
+  light: List<Int> = [],
   this_round: List<Int> = [],
   next_round: List<Int> = [],
   silent: List<Int> = [],
@@ -65,13 +67,10 @@ fn Model.pass_round(edit self) {
   }
 }
 
-fn Model.has_busy_home(self) -> Bool { not (@this_round + @next_round).is_empty() }
-
-fn Model.line_up(edit self, which: Int) {
-  if @balances_ns[which] < 0 { @next_round.push(which) } else { @this_round.push(which) }
-}
+fn Model.has_busy_home(self) -> Bool { not (@light + @this_round + @next_round).is_empty() }
 
 fn Model.next_home(edit self) -> Int? {
+  if not @light.is_empty() { return @light.first() }
   if @are_silent_due() or not @has_busy_home() { return @silent.first() }
   loop {
     while not @this_round.is_empty() {
@@ -86,6 +85,7 @@ fn Model.next_home(edit self) -> Int? {
 }
 
 fn Model.withdraw(edit self, which: Int) {
+  @light.retain(other => other != which)
   @this_round.retain(other => other != which)
   @next_round.retain(other => other != which)
   @silent.retain(other => other != which)
@@ -112,8 +112,17 @@ fn Model.end_turn(edit self, which: Int, cost_ns: Int) {
   if @homes[which].totals.unanswered_run >= 4 {
     @silent.push(which)
   } else if @homes[which].missing().count() > 0 {
-    @line_up(which)
+    if @balances_ns[which] < 0 { @next_round.push(which) } else { @this_round.push(which) }
   }
+}
+
+fn Model.enqueue(edit self, edit driver: Driver, id: HomeId, size: FrameSize) {
+  which = Int(id)
+  if @homes[which].missing().count() == 0 {
+    if @balances_ns[which] < 0 { @next_round.push(which) } else { @light.push(which) }
+  }
+
+  expect driver.enqueue(id, size) == @homes[which].enqueue(size)
 }
 
 // Serves one turn in both, and expects the same burst on the air and the same outcome.
@@ -163,10 +172,7 @@ test "a driver agrees with a plain list of homes" (
   for step in steps {
     match step {
       :enqueue(which, size, count) => for _ in 0..=count % 70 {
-        was_idle = model.homes[which].missing().count() == 0
-        number = model.homes[which].enqueue(size)
-        expect driver.enqueue(ids[which], size) == number
-        if was_idle { model.line_up(which) }
+        model.enqueue(edit driver, ids[which], size)
       }
       :reset(which, window, extra_us, probe_percent) => {
         settings = Settings { window, time_limit_us: 16_000 + 4 * u32(extra_us), probe_percent }
@@ -179,6 +185,10 @@ test "a driver agrees with a plain list of homes" (
         model.weights[which] = weight
       }
       :serve(behavior, turns) => for _ in 0..=turns { model.serve(edit driver, behavior) }
+      :trickle(which, size, turns) => for _ in 0..=turns {
+        model.enqueue(edit driver, ids[which], size)
+        model.serve(edit driver, :answers(0))
+      }
     }
 
     for which, id in ids {

@@ -6,6 +6,12 @@ type Village { driver: Driver = Driver(), card: SimulatedCard, refilled: List<Ho
 
 fn Village.new(seed: Int) -> Village { Village { card: SimulatedCard(seed) } }
 
+fn Village.add_idle(edit self, snr_db: F64) -> HomeId {
+  id = @add(snr_db)
+  _ = @refilled.pop()
+  id
+}
+
 // Adds a home whose queue is refilled before each turn.
 fn Village.add(
   edit self,
@@ -239,4 +245,59 @@ test "a burst whose report is refused counts with every retry, but not in the st
   home = village.driver.home(second)
   expect faults == card.bursts and home.totals.airtime_ns == 0
   expect home.missing().first == 0 and home.missing().count() == 64
+}
+
+test "a call's frames wait little behind thirty busy homes" {
+  var village = Village(each(1..=3))
+  for _ in 0..30 { _ = village.add(10.0) }
+  caller = village.add_idle(28.0)
+
+  // Frame n falls due at n * 20 ms. Frames 1,000 to 1,999 are measured.
+  var queued = 0, on_time = 0
+  while village.card.elapsed_ns < 40_100_000_000 {
+    while queued * 20_000_000 <= village.card.elapsed_ns {
+      expect village.driver.enqueue(caller, 200) == queued
+      queued += 1
+    }
+
+    turn = village.serve()
+    if turn.home != caller { continue }
+    for number in turn.delivered.numbers() {
+      waited_ns = village.card.elapsed_ns - number * 20_000_000
+      if 1000 <= number < 2000 and waited_ns <= 12_000_000 { on_time += 1 }
+    }
+  }
+
+  expect on_time >= 950
+}
+
+test "light homes go first in the order of their frames, whoever else wants the air" {
+  var village = Village(1)
+  for snr_db in each<List<F64>>([], [4.0, 28.0], [-20.0], [4.0, -20.0]) { _ = village.add(snr_db) }
+  callers = List.filled_by(3, _ => village.add_idle(28.0))
+  for round in 0..300 {
+    if not village.refilled.is_empty() {
+      for _ in 0..5 { _ = village.serve() }
+    }
+
+    order = List.filled_by(3, place => callers[(round - place).floor_mod(3)])
+    for id in order { _ = village.driver.enqueue(id, 200) }
+    for id in order { expect village.serve().home == id }
+  }
+}
+
+test "a home that's reset is light again, wherever it was in line" {
+  var village = Village(1)
+  for _ in 0..5 { _ = village.add(10.0) }
+  rejoined = village.add(-20.0)
+  _ = village.run(5)
+  village.reset(rejoined, 28.0)
+  expect village.serve().home == rejoined
+}
+
+test "homes that empty their queues at each turn leave the silent homes their tenth" {
+  var village = Village(1)
+  for _ in 0..each(1, 5) { _ = village.add(28.0, Settings { window: 1 }) }
+  dark = village.add(-20.0)
+  expect 9.5 <= village.measure().percent(dark) <= 10.5
 }
