@@ -11,6 +11,7 @@ import ./src/account
 import ./src/burst as bursts
 import ./src/home as homes
 import ./src/learner
+import ./src/line { Line }
 import ./src/prober
 import ./src/rates
 import ./src/scheduler { Scheduler, Standing }
@@ -69,8 +70,23 @@ pub type Driver {
   // Not even a reset lets an id be used again.
   claim every pub method { @next_burst_id >= old @next_burst_id }
 
-  // Each home is free to start a burst.
-  claim every slot in @slots { slot.home.in_flight is none }
+  // No home is stranded: each that has a frame is in line, and is free to start a burst.
+  claim @scheduler.homes() == @slots.size
+  claim every number, slot in @slots {
+    slot.home.in_flight is none and @scheduler.standing(number) == standing_of(slot.home)
+  }
+
+  // It takes an answer or a reset to empty a queue, so an idle home is never silent.
+  claim every slot in @slots {
+    slot.home.missing().bits != 0 or slot.home.totals.unanswered_run == 0
+  }
+
+  // Only set_weight changes a weight.
+  claim every pub method except [set_weight] {
+    every number in 0..old @slots.size {
+      @scheduler.weight(number) == (old @scheduler).weight(number)
+    }
+  }
 
   // Only a reset takes back an acknowledgment or changes a home's settings.
   claim every pub method except [reset_home] {
@@ -82,6 +98,9 @@ pub type Driver {
         }
     }
   }
+
+  // Only a burst makes work for later turns.
+  claim every pub method except [serve_next] { @scheduler.backlog() <= (old @scheduler).backlog() }
 
   // Only a turn or a reset takes a frame from a queue.
   claim every pub method except [reset_home, serve_next] {
@@ -107,7 +126,7 @@ CardFault is Shown {
 }
 
 pub fn Driver.new() -> Driver {
-  claim result.slots.is_empty()
+  claim result.slots.is_empty() and result.scheduler.backlog() == 0
 
   Driver {}
 }
@@ -115,7 +134,7 @@ pub fn Driver.new() -> Driver {
 // Homes are numbered from 0, in the order that they're added. Only this call allocates.
 pub fn Driver.add_home(edit self, settings: Settings = Settings {}, weight: Weight = 1) -> HomeId {
   claim Int(result) == old @slots.size and identical(@home(result), Home(settings))
-  claim identical(@slots[..Int(result)], old @slots[..])
+  claim identical(@slots[..Int(result)], old @slots[..]) and @weight(result) == weight
 
   @slots.push(Slot { home: Home(settings) })
   @scheduler.add_home(weight)
@@ -132,6 +151,9 @@ pub fn Driver.weight(self, id: HomeId) -> Weight { @scheduler.weight(Int(id)) }
 pub fn Driver.set_weight(edit self, id: HomeId, weight: Weight) {
   claim never allocates
   claim @weight(id) == weight and @has_homes_of(old self)
+  claim every other in 0..@slots.size {
+    other == Int(id) or @scheduler.weight(other) == (old @scheduler).weight(other)
+  }
 
   @scheduler.set_weight(Int(id), weight)
 }
@@ -170,6 +192,7 @@ pub fn Driver.enqueue(edit self, id: HomeId, size: FrameSize) -> Size? {
 
 // Sends one burst to the home whose turn it is, or returns none if nothing is queued. If the
 // card's report can't be true it's ignored, and the burst's frames wait for the home's next turn.
+// Its work is constant on average, but one call may pass over each busy home many times.
 pub fn Driver.serve_next(edit self) -> Turn? fails CardFault uses Card {
   // The card gets only what a Home has built, so a Home's rules hold for all that goes on the air.
   claim before Card.transmit(_, sent) {
@@ -230,6 +253,18 @@ pub fn Driver.serve_next(edit self) -> Turn? fails CardFault uses Card {
     }
   }
 
+  // One call may take 926 steps for each busy home. But each step was paid for by an earlier burst,
+  // which pays for one for each millisecond that it counts for.
+  claim Line.leave.calls.size <= 926 * (old @scheduler).in_rounds()
+  claim if Card.transmit never called {
+    Line.leave.calls.size + @scheduler.backlog() <= (old @scheduler).backlog()
+  }
+
+  claim every Card.transmit(_, burst) returned report {
+    Line.leave.calls.size + @scheduler.backlog()
+      <= (old @scheduler).backlog() + counted_ns(burst, report, fails).ceil_div(1_000_000)
+  }
+
   id = HomeId.at(@slots, try @scheduler.start_turn())
   edit slot = @slots[id]
   var ids = homes.ids_from(@next_burst_id)
@@ -246,6 +281,12 @@ pub fn Driver.serve_next(edit self) -> Turn? fails CardFault uses Card {
   cost_ns = if homes.was_tried(report) { burst.airtime_ns(report) } else { worst_case_ns }
   @scheduler.end_turn(Int(id), cost_ns, standing_of(slot.home))
   Turn { home: id, delivered }
+}
+
+// What a burst counts for when the air is shared out.
+spec fn counted_ns(burst: Burst, report: Report, was_refused: Bool) -> Int {
+  is_believed = not was_refused and report.attempts != [0; 4]
+  if is_believed { burst.airtime_ns(report) } else { burst.chain.worst_case_ns(burst.bytes) }
 }
 
 // Every home is as it was.

@@ -23,7 +23,11 @@ const rounds_to_fill = (max_cost_ns + max_balance_ns) / quantum_ns
 
 // Every round pays every home, but that would take a step for each. So an account has its balance
 // as of some round, and the pay since then is added when it's read.
-pub type Account { pub readonly weight: Weight, balance_ns: Balance = max_balance_ns, as_of: Size }
+pub type Account {
+  pub readonly weight: Weight,
+  balance_ns: Balance = max_balance_ns,
+  pub readonly as_of: Size,
+}
 
 pub fn Account.new(round: Size, weight: Weight) -> Account { Account { weight, as_of: round } }
 

@@ -63,8 +63,9 @@ pub fn Line.remove(edit self, home: Size) {
   claim @homes() == (old self).homes()
   claim @order == without_home(old @order, home)
 
-  Place { is_taken, ahead, behind } = replace(edit @places[home], Place {})
+  Place { is_taken, ahead, behind } = @places[home]
   if not is_taken { return }
+  @places[home].is_taken = false
   if ahead is some(other) { @places[other].behind = behind } else { @front = behind }
   if behind is some(other) { @places[other].ahead = ahead } else { @back = ahead }
   @order = proof_only(without_home(@order, home))

@@ -2,6 +2,8 @@
 //
 // It's deficit round robin. A burst's airtime is only known afterward, so a home may start one with
 // any balance that isn't a debt, and then waits for as many rounds as it takes to pay it off.
+part proofs/backlog
+
 import ./account { Account, Cost, Weight, quantum_ns }
 import ./line { Line }
 
@@ -22,37 +24,136 @@ pub type Scheduler {
   // How far the silent homes are behind their tenth, in the others' airtime.
   silent_credit_ns: Int = 0,
 }
+  claim @light.homes() == @homes() and @silent.homes() == @homes()
+  claim @this_round.homes() == @homes() and @next_round.homes() == @homes()
+  claim every account in @accounts { account.as_of <= @round }
+  claim every home in 0..@homes() { @lines_with(home) <= 1 }
+  claim every home, account in @accounts {
+    (if @light.order.has(home) { account.balance(@round) >= 0 })
+      and (if @next_round.order.has(home) { account.balance(@round) < 0 })
+  }
 
-pub fn Scheduler.new() -> Scheduler { Scheduler {} }
+pub fn Scheduler.new() -> Scheduler {
+  claim result.homes() == 0 and result.backlog() == 0
+
+  Scheduler {}
+}
+
+pub spec fn Scheduler.homes(self) -> Int { @accounts.size }
+
+pub spec fn Scheduler.standing(self, home: Size) -> Standing {
+  if @silent.order.has(home) { return :silent }
+  if @lines_with(home) == 0 { :idle } else { :busy }
+}
+
+spec fn Scheduler.lines_with(self, home: Size) -> Int {
+  Int(@light.order.has(home))
+    + Int(@this_round.order.has(home))
+    + Int(@next_round.order.has(home))
+    + Int(@silent.order.has(home))
+}
+
+// Every home but this one stands as it did.
+pub spec fn Scheduler.moved_only(self, before: Scheduler, home: Size) -> Bool {
+  @homes() == before.homes()
+    and every other in 0..@homes() { other == home or @standing(other) == before.standing(other) }
+}
+
+// No round has passed, and nobody has paid for anything.
+pub spec fn Scheduler.has_books_of(self, before: Scheduler) -> Bool {
+  @round == before.round
+    and @silent_credit_ns == before.silent_credit_ns
+    and identical(@accounts, before.accounts)
+}
+
+// Light homes go first, then the silent ones if they're due, and then a home that isn't in debt.
+pub spec fn Scheduler.is_next(self, home: Size) -> Bool {
+  if not @light.order.is_empty() { return @light.order[0] == home }
+  if @are_silent_due() or not @has_busy_home() { return @silent.order.first() == home }
+  @this_round.order.first() == home and @balance(home) >= 0
+}
+
+spec fn Scheduler.left_in_round(self) -> Int { @this_round.order.size }
+
+// How many homes are waiting in the rounds' two lines.
+pub spec fn Scheduler.in_rounds(self) -> Int { @this_round.order.size + @next_round.order.size }
+
+// The most steps that could be taken with no further burst: one for each millisecond of each debt,
+// and one for each home that this round has yet to reach.
+pub spec fn Scheduler.backlog(self) -> Int {
+  claim result >= 0
+
+  range_list(0, @homes()).sum(home => @steps_owed(home))
+}
+
+spec fn Scheduler.steps_owed(self, home: Size) -> Int {
+  @debt(home).ceil_div(1_000_000) + Int(@this_round.order.has(home))
+}
+
+spec fn Scheduler.debt(self, home: Size) -> Int {
+  if @accounts.get(home) is some(account) { max(-account.balance(@round), 0) } else { 0 }
+}
 
 // Adds an idle home. Homes are numbered from 0.
 pub fn Scheduler.add_home(edit self, weight: Weight) {
+  spec added = (old self).homes()
+
+  claim @homes() == added + 1 and @standing(added) == :idle and @weight(added) == weight
+  claim @balance(added) == 16_000_000
+  claim @round == old @round and identical(@accounts[..added], old @accounts[..])
+  claim every home in 0..added { @standing(home) == (old self).standing(home) }
+  claim @backlog() == (old self).backlog()
+
   @accounts.push(Account(@round, weight))
   @light.add_home()
   @this_round.add_home()
   @next_round.add_home()
   @silent.add_home()
+  proof sum_same(
+    range_list(0, added),
+    home => @steps_owed(home),
+    home => (old self).steps_owed(home),
+  )
 }
 
 pub fn Scheduler.weight(self, home: Size) -> Weight { @accounts[home].weight }
 
 pub fn Scheduler.set_weight(edit self, home: Size, weight: Weight) {
+  claim @homes() == (old self).homes() and @round == old @round
+  claim every other in 0..@homes() {
+    @weight(other) == (if other == home { weight } else { (old self).weight(other) })
+      and @balance(other) == (old self).balance(other)
+      and @standing(other) == (old self).standing(other)
+  }
+
+  claim @backlog() <= (old self).backlog()
+
   @accounts[home].set_weight(@round, weight)
+  proof backlog_grows_at(old self, self, home)
 }
 
-fn Scheduler.balance(self, home: Size) -> Int { @accounts[home].balance(@round) }
+pub fn Scheduler.balance(self, home: Size) -> Int { @accounts[home].balance(@round) }
 
 // Puts an idle home in line, now that it has a frame. It's light unless it's in debt.
 pub fn Scheduler.wake(edit self, home: Size) {
+  proved require home < @homes() and @standing(home) == :idle
+  claim @standing(home) == :busy and @moved_only(old self, home) and @has_books_of(old self)
+  claim @backlog() <= (old self).backlog()
+
   if @balance(home) >= 0 { @light.join(home) } else { @next_round.join(home) }
+  proof backlog_grows_at(old self, self, home)
 }
 
 // Makes a home idle, whatever it was.
 pub fn Scheduler.withdraw(edit self, home: Size) {
+  claim @standing(home) == :idle and @moved_only(old self, home) and @has_books_of(old self)
+  claim @backlog() <= (old self).backlog()
+
   @light.remove(home)
   @this_round.remove(home)
   @next_round.remove(home)
   @silent.remove(home)
+  proof backlog_grows_at(old self, self, home)
 }
 
 // Whether any home that isn't silent has a frame.
@@ -64,24 +165,56 @@ fn Scheduler.are_silent_due(self) -> Bool { @silent.front is not none and @silen
 
 // Moves the lines on to the home whose turn it is, or returns none if all are idle.
 pub fn Scheduler.start_turn(edit self) -> Size? {
+  claim identical(@accounts, old @accounts)
+  claim every home in 0..@homes() { @standing(home) == (old self).standing(home) }
+  claim if result is some(home) {
+    home < @homes() and @is_next(home) and @standing(home) != :idle
+  } else {
+    every home in 0..@homes() { @standing(home) == :idle }
+  }
+
+  // A step passes over one home. Each was paid for by a burst, and no debt outlasts 925 rounds.
+  claim terminates
+  claim Line.leave.calls.size + @backlog() <= (old self).backlog()
+  claim Line.leave.calls.size <= 926 * (old self).in_rounds()
+
   if @light.front is some(home) { return home }
   if @are_silent_due() or not @has_busy_home() { return @silent.front }
 
+  spec first_round = @round
   loop {
+    decreases (first_round + 925 - @round, @left_in_round())
+    invariant 0 <= @round - old @round <= 925 and @in_rounds() == (old self).in_rounds()
+    invariant Line.leave.calls.size + @this_round.order.size
+      <= (@round - old @round + 1) * @in_rounds()
+    invariant Line.leave.calls.size + @backlog() <= (old self).backlog()
+    invariant identical(@accounts, old @accounts)
+    invariant @light.order.is_empty() and @has_busy_home() and not @are_silent_due()
+    invariant every home in 0..@homes() { @standing(home) == (old self).standing(home) }
+
+    spec before = self
     if @this_round.front is none {
       swap(edit @this_round, edit @next_round)
       @round += 1
     }
 
     home = @this_round.front else panic("a home is busy")
+    proof backlog_grows_at(before, self, home)
+    spec reached = self
     if @balance(home) >= 0 { return home }
     _ = @this_round.leave()
     @next_round.join(home)
+    proof backlog_grows_at(reached, self, home)
   }
 }
 
 // Charges for the burst of the home whose turn it was, and puts it back in line as it now stands.
 pub fn Scheduler.end_turn(edit self, home: Size, cost_ns: Cost, standing: Standing) {
+  proved require home < @homes() and @is_next(home)
+  claim @standing(home) == standing and @moved_only(old self, home)
+  claim every other in 0..@homes() { @weight(other) == (old self).weight(other) }
+  claim @backlog() <= (old self).backlog() + cost_ns.ceil_div(1_000_000)
+
   was_silent = @silent.front == home
   @withdraw(home)
   if was_silent { @charge_silent(cost_ns) } else { @charge(home, cost_ns) }
@@ -91,9 +224,13 @@ pub fn Scheduler.end_turn(edit self, home: Size, cost_ns: Cost, standing: Standi
     :busy => if @balance(home) >= 0 { @this_round.join(home) } else { @next_round.join(home) }
     :silent => @silent.join(home)
   }
+
+  proof backlog_grows_at(old self, self, home)
 }
 
 fn Scheduler.charge(edit self, home: Size, cost_ns: Cost) {
+  proved require home < @homes() and @standing(home) == :idle
+
   @accounts[home].charge(@round, cost_ns)
 
   // If nobody else wanted the air, rounds pass until the home has it back. They pay idle homes too.
