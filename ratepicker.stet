@@ -7,6 +7,8 @@
 
 pub module
 
+part proofs/sharing
+
 import ./src/account
 import ./src/burst as bursts
 import ./src/home as homes
@@ -51,7 +53,10 @@ pub port Card {
   transmit(home: HomeId, burst: Burst) -> Report
 }
 
-type Slot { home: Home }
+type Slot {
+  home: Home,
+  highest_limit_us: ProofOnly<TimeLimit>,  // The highest time limit that it has had.
+}
 
 // A home is silent from this many unanswered bursts in a row.
 const silent_run = 4
@@ -74,6 +79,25 @@ pub type Driver {
   claim @scheduler.homes() == @slots.size
   claim every number, slot in @slots {
     slot.home.in_flight is none and @scheduler.standing(number) == standing_of(slot.home)
+  }
+
+  // A home never owes more than one of its bursts could take.
+  claim every number, slot in @slots {
+    slot.home.settings.time_limit_us <= slot.highest_limit_us
+      and @scheduler.debt(number) <= Int(slot.highest_limit_us) * 1000
+  }
+
+  claim every pub method {
+    every number, slot in old @slots {
+      @slots.get(number) is some(now) and now.highest_limit_us >= slot.highest_limit_us
+    }
+  }
+
+  // Only a turn changes what a home has saved up or owes.
+  claim every pub method except [serve_next] {
+    @scheduler.round == old @scheduler.round and every number in 0..old @slots.size {
+      @scheduler.balance(number) == (old @scheduler).balance(number)
+    }
   }
 
   // It takes an answer or a reset to empty a queue, so an idle home is never silent.
@@ -136,7 +160,7 @@ pub fn Driver.add_home(edit self, settings: Settings = Settings {}, weight: Weig
   claim Int(result) == old @slots.size and identical(@home(result), Home(settings))
   claim identical(@slots[..Int(result)], old @slots[..]) and @weight(result) == weight
 
-  @slots.push(Slot { home: Home(settings) })
+  @slots.push(Slot { home: Home(settings), highest_limit_us: proof_only(settings.time_limit_us) })
   @scheduler.add_home(weight)
   HomeId.at(@slots, @slots.size - 1)
 }
@@ -166,6 +190,7 @@ pub fn Driver.reset_home(edit self, id: HomeId, settings: Settings) -> Frames {
   claim result == (old self).home(id).missing() and @changed_only(old self, id)
 
   @scheduler.withdraw(Int(id))
+  @slots[id].highest_limit_us = proof_only(max(@slots[id].highest_limit_us, settings.time_limit_us))
   replace(edit @slots[id].home, Home(settings)).missing()
 }
 
@@ -249,6 +274,17 @@ pub fn Driver.serve_next(edit self) -> Turn? fails CardFault uses Card {
     every rate: Rate {
       if fails or not homes.was_tried_at(rate, burst, report) {
         @home(id).estimate(rate) == (old self).home(id).estimate(rate)
+      }
+    }
+  }
+
+  // Each home that's busy and isn't silent spends just what its own burst counts for.
+  claim every Card.transmit(id, burst) returned report {
+    every number, slot in old @slots {
+      if standing_of(slot.home) == :busy {
+        @scheduler.spent(number)
+          == (old @scheduler).spent(number)
+            + if number == Int(id) { counted_ns(burst, report, fails) } else { 0 }
       }
     }
   }

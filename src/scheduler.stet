@@ -16,7 +16,7 @@ pub type Standing = idle | busy | silent
 // The homes that have frames to send are in lines, so idle ones add nothing to a turn's cost.
 pub type Scheduler {
   accounts: List<Account> = [],
-  round: Size = 0,
+  pub readonly round: Size = 0,
   light: Line = Line(),
   this_round: Line = Line(),
   next_round: Line = Line(),  // Homes that are in debt.
@@ -66,6 +66,20 @@ pub spec fn Scheduler.has_books_of(self, before: Scheduler) -> Bool {
     and identical(@accounts, before.accounts)
 }
 
+spec fn Scheduler.has_lines_of(self, before: Scheduler) -> Bool {
+  identical(@light, before.light)
+    and identical(@this_round, before.this_round)
+    and identical(@next_round, before.next_round)
+    and identical(@silent, before.silent)
+}
+
+// All that the rounds have paid a home at its present weight, less what it still has. While a home
+// is busy, this rises by just what its bursts count for.
+pub spec fn Scheduler.spent(self, home: Size) -> Int {
+  account = @accounts.get(home) else return 0
+  @round * account.weight * 1_000_000 - account.balance(@round)
+}
+
 // Light homes go first, then the silent ones if they're due, and then a home that isn't in debt.
 pub spec fn Scheduler.is_next(self, home: Size) -> Bool {
   if not @light.order.is_empty() { return @light.order[0] == home }
@@ -90,7 +104,7 @@ spec fn Scheduler.steps_owed(self, home: Size) -> Int {
   @debt(home).ceil_div(1_000_000) + Int(@this_round.order.has(home))
 }
 
-spec fn Scheduler.debt(self, home: Size) -> Int {
+pub spec fn Scheduler.debt(self, home: Size) -> Int {
   if @accounts.get(home) is some(account) { max(-account.balance(@round), 0) } else { 0 }
 }
 
@@ -173,6 +187,12 @@ pub fn Scheduler.start_turn(edit self) -> Size? {
     every home in 0..@homes() { @standing(home) == :idle }
   }
 
+  // The rounds that pass pay each busy home in full, and put no home further in debt.
+  claim every home in 0..@homes() {
+    @debt(home) <= (old self).debt(home)
+      and (@standing(home) != :busy or @spent(home) == (old self).spent(home))
+  }
+
   // A step passes over one home. Each was paid for by a burst, and no debt outlasts 925 rounds.
   claim terminates
   claim Line.leave.calls.size + @backlog() <= (old self).backlog()
@@ -189,6 +209,10 @@ pub fn Scheduler.start_turn(edit self) -> Size? {
       <= (@round - old @round + 1) * @in_rounds()
     invariant Line.leave.calls.size + @backlog() <= (old self).backlog()
     invariant identical(@accounts, old @accounts)
+    invariant every home in 0..@homes() {
+      @standing(home) != :busy or @spent(home) == (old self).spent(home)
+    }
+
     invariant @light.order.is_empty() and @has_busy_home() and not @are_silent_due()
     invariant every home in 0..@homes() { @standing(home) == (old self).standing(home) }
 
@@ -215,9 +239,24 @@ pub fn Scheduler.end_turn(edit self, home: Size, cost_ns: Cost, standing: Standi
   claim every other in 0..@homes() { @weight(other) == (old self).weight(other) }
   claim @backlog() <= (old self).backlog() + cost_ns.ceil_div(1_000_000)
 
+  // Only the home that was served pays, and not if it was silent.
+  claim every other in 0..@homes() {
+    cost = if other == home and (old self).standing(home) == :busy { cost_ns } else { 0 }
+    @debt(other) <= max((old self).debt(other), cost)
+      and ((old self).standing(other) != :busy or @spent(other) == (old self).spent(other) + cost)
+  }
+
   was_silent = @silent.front == home
+  prove was_silent == (@standing(home) == :silent)
   @withdraw(home)
+  prove every other in 0..@homes() {
+    other == home or (old self).standing(other) != :busy or @has_busy_home()
+  }
+
   if was_silent { @charge_silent(cost_ns) } else { @charge(home, cost_ns) }
+  prove every other in 0..@homes() {
+    other == home or (old self).standing(other) != :busy or @spent(other) == (old self).spent(other)
+  }
 
   match standing {
     :idle => {}
@@ -229,7 +268,11 @@ pub fn Scheduler.end_turn(edit self, home: Size, cost_ns: Cost, standing: Standi
 }
 
 fn Scheduler.charge(edit self, home: Size, cost_ns: Cost) {
-  proved require home < @homes() and @standing(home) == :idle
+  proved require home < @homes() and @standing(home) == :idle and @balance(home) >= 0
+  claim @has_lines_of(old self) and @spent(home) == (old self).spent(home) + cost_ns
+  claim if @has_busy_home() or (old self).are_silent_due() { @round == old @round }
+  claim @round >= old @round and @debt(home) <= cost_ns and @weight(home) == (old self).weight(home)
+  claim @accounts == (old @accounts).with_item_at(home, @accounts[home])
 
   @accounts[home].charge(@round, cost_ns)
 
@@ -244,6 +287,9 @@ fn Scheduler.charge(edit self, home: Size, cost_ns: Cost) {
 }
 
 fn Scheduler.charge_silent(edit self, cost_ns: Cost) {
+  claim @has_lines_of(old self) and identical(@accounts, old @accounts)
+  claim if @has_busy_home() { @round == old @round } else { @round > old @round }
+
   left_ns = @silent_credit_ns - others_parts * cost_ns
   if @has_busy_home() {
     @silent_credit_ns = left_ns

@@ -1,0 +1,129 @@
+// The rules about sharing that take many calls to state.
+part of ratepicker
+
+// Anything that a caller can do. A turn comes with the report that the card will give, which may be
+// any report, so a list of these covers every card.
+internal type Call =
+  | add_home(Settings, Weight)
+  | set_weight(HomeId, Weight)
+  | reset_home(HomeId, Settings)
+  | enqueue(HomeId, FrameSize)
+  | serve_next(Report)
+
+// Gives the report that it was made with, and writes down what it was asked to send.
+type WitnessCard { report: Report, sent: (HomeId, Burst)? = none }
+
+WitnessCard is Card {
+  fn transmit(edit self, home: HomeId, burst: Burst) -> Report {
+    @sent = (home, burst)
+    @report
+  }
+}
+
+// A burst that went on the air.
+type Sent { home: HomeId, burst: Burst, report: Report, was_refused: Bool }
+
+spec fn Sent.counted_ns(self, id: HomeId) -> Int {
+  if id == @home { counted_ns(@burst, @report, @was_refused) } else { 0 }
+}
+
+fn make_call(edit driver: Driver, call: Call) -> Sent? {
+  claim every id: HomeId {
+    if Int(id) < old driver.slots.size and keeps_sharing(old driver, id, call) {
+      driver.has_spent(old driver, id, if result is some(sent) { sent.counted_ns(id) } else { 0 })
+    }
+  }
+
+  match call {
+    :add_home(settings, weight) => _ = driver.add_home(settings, weight)
+    :set_weight(id, weight) => driver.set_weight(id, weight)
+    :reset_home(id, settings) => _ = driver.reset_home(id, settings)
+    :enqueue(id, size) => _ = driver.enqueue(id, size)
+    :serve_next(report) => return make_turn(edit driver, report)
+  }
+
+  none
+}
+
+fn make_turn(edit driver: Driver, report: Report) -> Sent? {
+  claim every id: HomeId {
+    if Int(id) < old driver.slots.size and standing_of((old driver).home(id)) == :busy {
+      result is some(sent) and driver.has_spent(old driver, id, sent.counted_ns(id))
+    }
+  }
+
+  var card = WitnessCard { report }, was_refused = false
+  with Card = edit card {
+    _ = driver.serve_next() catch _ { was_refused = true }
+  }
+
+  (home, burst) = try card.sent
+  Sent { home, burst, report, was_refused }
+}
+
+// The call doesn't set the home's weight, or ask for a turn while it's idle or silent.
+fn keeps_sharing(driver: Driver, id: HomeId, call: Call) -> Bool {
+  match call {
+    :set_weight(changed, _) => changed != id
+    :serve_next(_) => standing_of(driver.home(id)) == :busy
+    :add_home(_, _) | :reset_home(_, _) | :enqueue(_, _) => true
+  }
+}
+
+// However long two homes are busy at every turn, aren't silent and keep their weights, they get
+// airtime in proportion to those weights. That's so from any state, and whatever else is called.
+internal fn shares_are_fair(
+  edit driver: Driver,
+  a: HomeId,
+  b: HomeId,
+  calls: [Call],
+) -> ProofOnly<Bool> {
+  require Int(a) < driver.slots.size and Int(b) < driver.slots.size
+  claim result
+
+  spec start = driver
+  spec var a_ns = 0
+  spec var b_ns = 0
+  for call in calls {
+    invariant driver.has_spent(start, a, a_ns) and driver.has_spent(start, b, b_ns)
+
+    if not keeps_sharing(driver, a, call) or not keeps_sharing(driver, b, call) { break }
+    if make_call(edit driver, call) is some(sent) {
+      spec a_ns += sent.counted_ns(a)
+      spec b_ns += sent.counted_ns(b)
+    }
+  }
+
+  proof shares_are_close(start, driver, a, b)
+  proof_only(driver.is_fair(a, a_ns, b, b_ns))
+}
+
+spec fn Driver.has_spent(self, start: Driver, id: HomeId, spent_ns: Int) -> Bool {
+  Int(id) < start.slots.size <= @slots.size
+    and @weight(id) == start.weight(id)
+    and @slots[id].highest_limit_us >= start.slots[id].highest_limit_us
+    and @scheduler.spent(Int(id)) == start.scheduler.spent(Int(id)) + spent_ns
+}
+
+// Two homes have spent in proportion to their weights, apart from what they've saved up or owe.
+proof fn shares_are_close(start: Driver, end: Driver, a: HomeId, b: HomeId) {
+  require Int(a) < start.slots.size, Int(b) < start.slots.size, start.slots.size <= end.slots.size
+  require end.weight(a) == start.weight(a), end.weight(b) == start.weight(b)
+  require start.slots[a].highest_limit_us <= end.slots[a].highest_limit_us
+  require start.slots[b].highest_limit_us <= end.slots[b].highest_limit_us
+
+  spec a_ns = end.scheduler.spent(Int(a)) - start.scheduler.spent(Int(a))
+  spec b_ns = end.scheduler.spent(Int(b)) - start.scheduler.spent(Int(b))
+  claim end.is_fair(a, a_ns, b, b_ns)
+}
+
+// Divided by both weights, this says that the two homes' airtimes for each unit of weight differ by
+// no more than the sum of their allowances for each unit of weight.
+spec fn Driver.is_fair(self, a: HomeId, a_ns: Int, b: HomeId, b_ns: Int) -> Bool {
+  (a_ns * @weight(b) - b_ns * @weight(a)).abs()
+    <= @allowance_ns(a) * @weight(b) + @allowance_ns(b) * @weight(a)
+}
+
+spec fn Driver.allowance_ns(self, id: HomeId) -> Int {
+  16_000_000 + min(Int(@slots[id].highest_limit_us) * 1000, 925_000_000)
+}
