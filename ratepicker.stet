@@ -16,7 +16,7 @@ import ./src/learner
 import ./src/line { Line }
 import ./src/prober
 import ./src/rates
-import ./src/scheduler { Scheduler, Standing }
+import ./src/scheduler { Scheduler, Standing, is_less }
 import ./src/window
 
 pub type Numbers = window.Numbers
@@ -122,6 +122,9 @@ pub type Driver {
         }
     }
   }
+
+  // Only a new home can lengthen another's wait. See gets_a_turn.
+  claim every pub method except [add_home, serve_next] { @scheduler.delays_none(old @scheduler) }
 
   // Only a burst makes work for later turns.
   claim every pub method except [serve_next] { @scheduler.backlog() <= (old @scheduler).backlog() }
@@ -285,6 +288,15 @@ pub fn Driver.serve_next(edit self) -> Turn? fails CardFault uses Card {
         @scheduler.spent(number)
           == (old @scheduler).spent(number)
             + if number == Int(id) { counted_ns(burst, report, fails) } else { 0 }
+      }
+    }
+  }
+
+  // Every other home with a frame comes nearer to its turn.
+  claim every Card.transmit(id, _) returned _ {
+    every number, slot in old @slots {
+      if number != Int(id) and slot.home.missing().bits != 0 {
+        is_less(@scheduler.wait(number), (old @scheduler).wait(number))
       }
     }
   }

@@ -28,6 +28,13 @@ spec fn Sent.counted_ns(self, id: HomeId) -> Int {
 }
 
 fn make_call(edit driver: Driver, call: Call) -> Sent? {
+  claim terminates
+  claim every id: HomeId {
+    if (old driver).is_waiting(id) and keeps_waiting(id, call) and result?.home != id {
+      driver.is_waiting(id) and not is_less((old driver).wait(id), driver.wait(id))
+    }
+  }
+
   claim every id: HomeId {
     if Int(id) < old driver.slots.size and keeps_sharing(old driver, id, call) {
       driver.has_spent(old driver, id, if result is some(sent) { sent.counted_ns(id) } else { 0 })
@@ -46,6 +53,13 @@ fn make_call(edit driver: Driver, call: Call) -> Sent? {
 }
 
 fn make_turn(edit driver: Driver, report: Report) -> Sent? {
+  claim terminates
+  claim every id: HomeId {
+    if (old driver).is_waiting(id) and result?.home != id {
+      driver.is_waiting(id) and is_less(driver.wait(id), (old driver).wait(id))
+    }
+  }
+
   claim every id: HomeId {
     if Int(id) < old driver.slots.size and standing_of((old driver).home(id)) == :busy {
       result is some(sent) and driver.has_spent(old driver, id, sent.counted_ns(id))
@@ -115,6 +129,34 @@ proof fn shares_are_close(start: Driver, end: Driver, a: HomeId, b: HomeId) {
   spec a_ns = end.scheduler.spent(Int(a)) - start.scheduler.spent(Int(a))
   spec b_ns = end.scheduler.spent(Int(b)) - start.scheduler.spent(Int(b))
   claim end.is_fair(a, a_ns, b, b_ns)
+
+  pay_ns = (end.scheduler.round - start.scheduler.round) * 1_000_000
+  prove (a_ns - pay_ns * end.weight(a)).abs() <= end.allowance_ns(a)
+  prove (b_ns - pay_ns * end.weight(b)).abs() <= end.allowance_ns(b)
+  both_near(
+    pay_ns,
+    a_ns,
+    end.weight(a),
+    end.allowance_ns(a),
+    b_ns,
+    end.weight(b),
+    end.allowance_ns(b),
+  )
+}
+
+proof fn both_near(
+  pay: Int,
+  a: Int,
+  a_weight: Int,
+  a_slack: Int,
+  b: Int,
+  b_weight: Int,
+  b_slack: Int,
+) {
+  require a_weight > 0, (a - pay * a_weight).abs() <= a_slack
+  require b_weight > 0, (b - pay * b_weight).abs() <= b_slack
+
+  claim (a * b_weight - b * a_weight).abs() <= a_slack * b_weight + b_slack * a_weight
 }
 
 // Divided by both weights, this says that the two homes' airtimes for each unit of weight differ by
@@ -127,3 +169,44 @@ spec fn Driver.is_fair(self, a: HomeId, a_ns: Int, b: HomeId, b_ns: Int) -> Bool
 spec fn Driver.allowance_ns(self, id: HomeId) -> Int {
   16_000_000 + min(Int(@slots[id].highest_limit_us) * 1000, 925_000_000)
 }
+
+// A caller who never stops asking for turns, and makes whichever calls it likes between them.
+internal port Caller {
+  next_calls() -> List<Call>
+  next_report() -> Report
+}
+
+// A home with a frame gets a turn in the end, unless it's reset. Adding a home only starts the
+// count again, so that could put it off for ever only if homes were added without end.
+internal fn gets_a_turn(edit driver: Driver, id: HomeId) uses Caller {
+  proved require driver.is_waiting(id)
+  claim terminates
+
+  loop {
+    decreases (driver.wait(id).0, driver.wait(id).1, driver.wait(id).2)
+    invariant driver.is_waiting(id)
+
+    spec start = driver
+    for call in Caller.next_calls() {
+      invariant driver.is_waiting(id) and not is_less(start.wait(id), driver.wait(id))
+
+      if not keeps_waiting(id, call) or make_call(edit driver, call)?.home == id { return }
+    }
+
+    if make_turn(edit driver, Caller.next_report())?.home == id { return }
+  }
+}
+
+fn keeps_waiting(id: HomeId, call: Call) -> Bool {
+  match call {
+    :add_home(_, _) => false
+    :reset_home(reset, _) => reset != id
+    :set_weight(_, _) | :enqueue(_, _) | :serve_next(_) => true
+  }
+}
+
+spec fn Driver.is_waiting(self, id: HomeId) -> Bool {
+  Int(id) < @slots.size and @slots[id].home.missing().bits != 0
+}
+
+spec fn Driver.wait(self, id: HomeId) -> (Int, Int, Int) { @scheduler.wait(Int(id)) }

@@ -31,7 +31,13 @@ pub type Account {
 
 pub fn Account.new(round: Size, weight: Weight) -> Account { Account { weight, as_of: round } }
 
+pub spec fn Account.exact_balance(self, round: Int) -> Int {
+  min(@balance_ns + (round - @as_of) * @weight * 1_000_000, 16_000_000)
+}
+
 pub fn Account.balance(self, round: Size) -> Balance {
+  claim result == @exact_balance(round)
+
   rounds = min(round - @as_of, rounds_to_fill)
   min(@balance_ns + rounds * @weight * quantum_ns, max_balance_ns)
 }

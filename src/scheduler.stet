@@ -2,7 +2,7 @@
 //
 // It's deficit round robin. A burst's airtime is only known afterward, so a home may start one with
 // any balance that isn't a debt, and then waits for as many rounds as it takes to pay it off.
-part proofs/backlog
+part proofs/backlog, proofs/waiting
 
 import ./account { Account, Cost, Weight, quantum_ns }
 import ./line { Line }
@@ -29,8 +29,8 @@ pub type Scheduler {
   claim every account in @accounts { account.as_of <= @round }
   claim every home in 0..@homes() { @lines_with(home) <= 1 }
   claim every home, account in @accounts {
-    (if @light.order.has(home) { account.balance(@round) >= 0 })
-      and (if @next_round.order.has(home) { account.balance(@round) < 0 })
+    (if @light.order.has(home) { account.exact_balance(@round) >= 0 })
+      and (if @next_round.order.has(home) { account.exact_balance(@round) < 0 })
   }
 
 pub fn Scheduler.new() -> Scheduler {
@@ -52,6 +52,12 @@ spec fn Scheduler.lines_with(self, home: Size) -> Int {
     + Int(@next_round.order.has(home))
     + Int(@silent.order.has(home))
 }
+
+pub spec fn Scheduler.balance(self, home: Size) -> Int {
+  if @accounts.get(home) is some(account) { account.exact_balance(@round) } else { 0 }
+}
+
+pub spec fn Scheduler.debt(self, home: Size) -> Int { max(-@balance(home), 0) }
 
 // Every home but this one stands as it did.
 pub spec fn Scheduler.moved_only(self, before: Scheduler, home: Size) -> Bool {
@@ -77,7 +83,7 @@ spec fn Scheduler.has_lines_of(self, before: Scheduler) -> Bool {
 // is busy, this rises by just what its bursts count for.
 pub spec fn Scheduler.spent(self, home: Size) -> Int {
   account = @accounts.get(home) else return 0
-  @round * account.weight * 1_000_000 - account.balance(@round)
+  @round * account.weight * 1_000_000 - account.exact_balance(@round)
 }
 
 // Light homes go first, then the silent ones if they're due, and then a home that isn't in debt.
@@ -104,9 +110,37 @@ spec fn Scheduler.steps_owed(self, home: Size) -> Int {
   @debt(home).ceil_div(1_000_000) + Int(@this_round.order.has(home))
 }
 
-pub spec fn Scheduler.debt(self, home: Size) -> Int {
-  if @accounts.get(home) is some(account) { max(-account.balance(@round), 0) } else { 0 }
+// What stands between a home and its turn. It's compared as words are in a dictionary, so it can't
+// fall for ever. A silent home waits for those ahead of it, then for them all to be due, and then
+// for the light homes. Any other waits to be out of debt, and then for the others to use up theirs.
+pub spec fn Scheduler.wait(self, home: Size) -> (Int, Int, Int) {
+  claim result.0 >= 0 and result.1 >= 0 and result.2 >= 0
+
+  place = @silent.order.find(home) else return (@debt(home), @credit(), max(@silent_credit_ns, 0))
+  if @silent_credit_ns > 0 { (place, 0, @credit()) } else { (place, 1 - @silent_credit_ns, 0) }
 }
+
+pub spec fn is_less(a: (Int, Int, Int), b: (Int, Int, Int)) -> Bool {
+  a.0 < b.0 or (a.0 == b.0 and (a.1 < b.1 or (a.1 == b.1 and a.2 < b.2)))
+}
+
+// No home that's still in line has longer to wait than it had.
+pub spec fn Scheduler.delays_none(self, before: Scheduler) -> Bool {
+  every home in 0..before.homes() {
+    if before.standing(home) != :idle and @standing(home) != :idle {
+      not is_less(before.wait(home), @wait(home))
+    }
+  }
+}
+
+// How much the homes would have to spend before all were in debt.
+spec fn Scheduler.credit(self) -> Int {
+  claim result >= 0
+
+  range_list(0, @homes()).sum(home => @credit_of(home))
+}
+
+spec fn Scheduler.credit_of(self, home: Size) -> Int { max(@balance(home) + 1, 0) }
 
 // Adds an idle home. Homes are numbered from 0.
 pub fn Scheduler.add_home(edit self, weight: Weight) {
@@ -140,34 +174,37 @@ pub fn Scheduler.set_weight(edit self, home: Size, weight: Weight) {
       and @standing(other) == (old self).standing(other)
   }
 
-  claim @backlog() <= (old self).backlog()
+  claim @backlog() <= (old self).backlog() and @delays_none(old self)
 
   @accounts[home].set_weight(@round, weight)
   proof backlog_grows_at(old self, self, home)
+  proof same_balances(old self, self)
 }
 
-pub fn Scheduler.balance(self, home: Size) -> Int { @accounts[home].balance(@round) }
+fn Scheduler.is_in_debt(self, home: Size) -> Bool { @accounts[home].balance(@round) < 0 }
 
 // Puts an idle home in line, now that it has a frame. It's light unless it's in debt.
 pub fn Scheduler.wake(edit self, home: Size) {
   proved require home < @homes() and @standing(home) == :idle
   claim @standing(home) == :busy and @moved_only(old self, home) and @has_books_of(old self)
-  claim @backlog() <= (old self).backlog()
+  claim @backlog() <= (old self).backlog() and @delays_none(old self)
 
-  if @balance(home) >= 0 { @light.join(home) } else { @next_round.join(home) }
+  if @is_in_debt(home) { @next_round.join(home) } else { @light.join(home) }
   proof backlog_grows_at(old self, self, home)
+  proof same_balances(old self, self)
 }
 
 // Makes a home idle, whatever it was.
 pub fn Scheduler.withdraw(edit self, home: Size) {
   claim @standing(home) == :idle and @moved_only(old self, home) and @has_books_of(old self)
-  claim @backlog() <= (old self).backlog()
+  claim @backlog() <= (old self).backlog() and @delays_none(old self)
 
   @light.remove(home)
   @this_round.remove(home)
   @next_round.remove(home)
   @silent.remove(home)
   proof backlog_grows_at(old self, self, home)
+  proof same_balances(old self, self)
 }
 
 // Whether any home that isn't silent has a frame.
@@ -193,6 +230,8 @@ pub fn Scheduler.start_turn(edit self) -> Size? {
       and (@standing(home) != :busy or @spent(home) == (old self).spent(home))
   }
 
+  claim @delays_none(old self)
+
   // A step passes over one home. Each was paid for by a burst, and no debt outlasts 925 rounds.
   claim terminates
   claim Line.leave.calls.size + @backlog() <= (old self).backlog()
@@ -209,6 +248,11 @@ pub fn Scheduler.start_turn(edit self) -> Size? {
       <= (@round - old @round + 1) * @in_rounds()
     invariant Line.leave.calls.size + @backlog() <= (old self).backlog()
     invariant identical(@accounts, old @accounts)
+    invariant @silent.order == old @silent.order and @silent_credit_ns == old @silent_credit_ns
+    invariant @round == old @round or every home in 0..@homes() {
+      @standing(home) != :busy or @debt(home) < (old self).debt(home)
+    }
+
     invariant every home in 0..@homes() {
       @standing(home) != :busy or @spent(home) == (old self).spent(home)
     }
@@ -224,8 +268,12 @@ pub fn Scheduler.start_turn(edit self) -> Size? {
 
     home = @this_round.front else panic("a home is busy")
     proof backlog_grows_at(before, self, home)
+    prove if @round == old @round { @credit() == (old self).credit() } by {
+      same_balances(old self, self)
+    }
+
     spec reached = self
-    if @balance(home) >= 0 { return home }
+    if not @is_in_debt(home) { return home }
     _ = @this_round.leave()
     @next_round.join(home)
     proof backlog_grows_at(reached, self, home)
@@ -246,6 +294,11 @@ pub fn Scheduler.end_turn(edit self, home: Size, cost_ns: Cost, standing: Standi
       and ((old self).standing(other) != :busy or @spent(other) == (old self).spent(other) + cost)
   }
 
+  // Every other home that's in line comes nearer to its turn.
+  claim every other in 0..@homes() {
+    if other != home and @standing(other) != :idle { is_less(@wait(other), (old self).wait(other)) }
+  }
+
   was_silent = @silent.front == home
   prove was_silent == (@standing(home) == :silent)
   @withdraw(home)
@@ -260,11 +313,18 @@ pub fn Scheduler.end_turn(edit self, home: Size, cost_ns: Cost, standing: Standi
 
   match standing {
     :idle => {}
-    :busy => if @balance(home) >= 0 { @this_round.join(home) } else { @next_round.join(home) }
+    :busy => if @is_in_debt(home) { @next_round.join(home) } else { @this_round.join(home) }
     :silent => @silent.join(home)
   }
 
   proof backlog_grows_at(old self, self, home)
+  prove if @round == old @round and was_silent { @credit() == (old self).credit() } by {
+    same_balances(old self, self)
+  }
+
+  prove if @round == old @round and not was_silent { @credit() < (old self).credit() } by {
+    one_has_paid(old self, self, home)
+  }
 }
 
 fn Scheduler.charge(edit self, home: Size, cost_ns: Cost) {
@@ -273,6 +333,7 @@ fn Scheduler.charge(edit self, home: Size, cost_ns: Cost) {
   claim if @has_busy_home() or (old self).are_silent_due() { @round == old @round }
   claim @round >= old @round and @debt(home) <= cost_ns and @weight(home) == (old self).weight(home)
   claim @accounts == (old @accounts).with_item_at(home, @accounts[home])
+  claim if @silent.front is not none { @silent_credit_ns == old @silent_credit_ns + cost_ns }
 
   @accounts[home].charge(@round, cost_ns)
 
@@ -289,6 +350,7 @@ fn Scheduler.charge(edit self, home: Size, cost_ns: Cost) {
 fn Scheduler.charge_silent(edit self, cost_ns: Cost) {
   claim @has_lines_of(old self) and identical(@accounts, old @accounts)
   claim if @has_busy_home() { @round == old @round } else { @round > old @round }
+  claim if @has_busy_home() { @silent_credit_ns == old @silent_credit_ns - 9 * cost_ns }
 
   left_ns = @silent_credit_ns - others_parts * cost_ns
   if @has_busy_home() {
