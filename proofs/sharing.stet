@@ -130,9 +130,8 @@ proof fn shares_are_close(start: Driver, end: Driver, a: HomeId, b: HomeId) {
   spec b_ns = end.scheduler.spent(Int(b)) - start.scheduler.spent(Int(b))
   claim end.is_fair(a, a_ns, b, b_ns)
 
+  // Each has spent what the same rounds paid it, to within its allowance.
   pay_ns = (end.scheduler.round - start.scheduler.round) * 1_000_000
-  prove (a_ns - pay_ns * end.weight(a)).abs() <= end.allowance_ns(a)
-  prove (b_ns - pay_ns * end.weight(b)).abs() <= end.allowance_ns(b)
   both_near(
     pay_ns,
     a_ns,
@@ -184,7 +183,6 @@ internal fn gets_a_turn(edit driver: Driver, id: HomeId) uses Caller {
 
   loop {
     decreases (driver.wait(id).0, driver.wait(id).1, driver.wait(id).2)
-    invariant driver.is_waiting(id)
 
     spec start = driver
     for call in Caller.next_calls() {

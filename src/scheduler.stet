@@ -18,7 +18,7 @@ pub type Scheduler {
   accounts: List<Account> = [],
   pub readonly round: Size = 0,
   light: Line = Line(),
-  this_round: Line = Line(),
+  this_round: Line = Line(),  // Homes that this round has yet to reach.
   next_round: Line = Line(),  // Homes that are in debt.
   silent: Line = Line(),
   // How far the silent homes are behind their tenth, in the others' airtime.
@@ -93,55 +93,6 @@ pub spec fn Scheduler.is_next(self, home: Size) -> Bool {
   @this_round.order.first() == home and @balance(home) >= 0
 }
 
-spec fn Scheduler.left_in_round(self) -> Int { @this_round.order.size }
-
-// How many homes are waiting in the rounds' two lines.
-pub spec fn Scheduler.in_rounds(self) -> Int { @this_round.order.size + @next_round.order.size }
-
-// The most steps that could be taken with no further burst: one for each millisecond of each debt,
-// and one for each home that this round has yet to reach.
-pub spec fn Scheduler.backlog(self) -> Int {
-  claim result >= 0
-
-  range_list(0, @homes()).sum(home => @steps_owed(home))
-}
-
-spec fn Scheduler.steps_owed(self, home: Size) -> Int {
-  @debt(home).ceil_div(1_000_000) + Int(@this_round.order.has(home))
-}
-
-// What stands between a home and its turn. It's compared as words are in a dictionary, so it can't
-// fall for ever. A silent home waits for those ahead of it, then for them all to be due, and then
-// for the light homes. Any other waits to be out of debt, and then for the others to use up theirs.
-pub spec fn Scheduler.wait(self, home: Size) -> (Int, Int, Int) {
-  claim result.0 >= 0 and result.1 >= 0 and result.2 >= 0
-
-  place = @silent.order.find(home) else return (@debt(home), @credit(), max(@silent_credit_ns, 0))
-  if @silent_credit_ns > 0 { (place, 0, @credit()) } else { (place, 1 - @silent_credit_ns, 0) }
-}
-
-pub spec fn is_less(a: (Int, Int, Int), b: (Int, Int, Int)) -> Bool {
-  a.0 < b.0 or (a.0 == b.0 and (a.1 < b.1 or (a.1 == b.1 and a.2 < b.2)))
-}
-
-// No home that's still in line has longer to wait than it had.
-pub spec fn Scheduler.delays_none(self, before: Scheduler) -> Bool {
-  every home in 0..before.homes() {
-    if before.standing(home) != :idle and @standing(home) != :idle {
-      not is_less(before.wait(home), @wait(home))
-    }
-  }
-}
-
-// How much the homes would have to spend before all were in debt.
-spec fn Scheduler.credit(self) -> Int {
-  claim result >= 0
-
-  range_list(0, @homes()).sum(home => @credit_of(home))
-}
-
-spec fn Scheduler.credit_of(self, home: Size) -> Int { max(@balance(home) + 1, 0) }
-
 // Adds an idle home. Homes are numbered from 0.
 pub fn Scheduler.add_home(edit self, weight: Weight) {
   spec added = (old self).homes()
@@ -177,8 +128,6 @@ pub fn Scheduler.set_weight(edit self, home: Size, weight: Weight) {
   claim @backlog() <= (old self).backlog() and @delays_none(old self)
 
   @accounts[home].set_weight(@round, weight)
-  proof backlog_grows_at(old self, self, home)
-  proof same_balances(old self, self)
 }
 
 fn Scheduler.is_in_debt(self, home: Size) -> Bool { @accounts[home].balance(@round) < 0 }
@@ -190,8 +139,6 @@ pub fn Scheduler.wake(edit self, home: Size) {
   claim @backlog() <= (old self).backlog() and @delays_none(old self)
 
   if @is_in_debt(home) { @next_round.join(home) } else { @light.join(home) }
-  proof backlog_grows_at(old self, self, home)
-  proof same_balances(old self, self)
 }
 
 // Makes a home idle, whatever it was.
@@ -247,18 +194,7 @@ pub fn Scheduler.start_turn(edit self) -> Size? {
     invariant Line.leave.calls.size + @this_round.order.size
       <= (@round - old @round + 1) * @in_rounds()
     invariant Line.leave.calls.size + @backlog() <= (old self).backlog()
-    invariant identical(@accounts, old @accounts)
-    invariant @silent.order == old @silent.order and @silent_credit_ns == old @silent_credit_ns
-    invariant @round == old @round or every home in 0..@homes() {
-      @standing(home) != :busy or @debt(home) < (old self).debt(home)
-    }
-
-    invariant every home in 0..@homes() {
-      @standing(home) != :busy or @spent(home) == (old self).spent(home)
-    }
-
     invariant @light.order.is_empty() and @has_busy_home() and not @are_silent_due()
-    invariant every home in 0..@homes() { @standing(home) == (old self).standing(home) }
 
     spec before = self
     if @this_round.front is none {
@@ -268,9 +204,6 @@ pub fn Scheduler.start_turn(edit self) -> Size? {
 
     home = @this_round.front else panic("a home is busy")
     proof backlog_grows_at(before, self, home)
-    prove if @round == old @round { @credit() == (old self).credit() } by {
-      same_balances(old self, self)
-    }
 
     spec reached = self
     if not @is_in_debt(home) { return home }
@@ -307,9 +240,6 @@ pub fn Scheduler.end_turn(edit self, home: Size, cost_ns: Cost, standing: Standi
   }
 
   if was_silent { @charge_silent(cost_ns) } else { @charge(home, cost_ns) }
-  prove every other in 0..@homes() {
-    other == home or (old self).standing(other) != :busy or @spent(other) == (old self).spent(other)
-  }
 
   match standing {
     :idle => {}

@@ -1,5 +1,38 @@
-// Lemmas for the proof that no home waits for ever.
+// Terms and lemmas for the proof that no home waits for ever.
 part of scheduler
+
+// What stands between a home and its turn. Earlier parts outrank later ones, and none is negative,
+// so it can't fall for ever. A silent home waits for those ahead of it, for the silent homes to be
+// due, and for the light homes' balances to run out. Any other home waits for its debt to be paid,
+// for the others' balances to run out, and for the silent homes to have their due.
+pub spec fn Scheduler.wait(self, home: Size) -> (Int, Int, Int) {
+  claim result.0 >= 0 and result.1 >= 0 and result.2 >= 0
+
+  place = @silent.order.find(home) else return (@debt(home), @credit(), max(@silent_credit_ns, 0))
+  if @silent_credit_ns > 0 { (place, 0, @credit()) } else { (place, 1 - @silent_credit_ns, 0) }
+}
+
+pub spec fn is_less(a: (Int, Int, Int), b: (Int, Int, Int)) -> Bool {
+  a.0 < b.0 or (a.0 == b.0 and (a.1 < b.1 or (a.1 == b.1 and a.2 < b.2)))
+}
+
+// No home that's still in line has longer to wait than it had.
+pub spec fn Scheduler.delays_none(self, before: Scheduler) -> Bool {
+  every home in 0..before.homes() {
+    if before.standing(home) != :idle and @standing(home) != :idle {
+      not is_less(before.wait(home), @wait(home))
+    }
+  }
+}
+
+// How much the homes would have to spend before all were in debt.
+spec fn Scheduler.credit(self) -> Int {
+  claim result >= 0
+
+  range_list(0, @homes()).sum(home => @credit_of(home))
+}
+
+spec fn Scheduler.credit_of(self, home: Size) -> Int { max(@balance(home) + 1, 0) }
 
 proof fn same_balances(before: Scheduler, after: Scheduler) {
   require after.homes() == before.homes()
