@@ -1,6 +1,6 @@
 // Times the driver alone, against a card that does next to no work. The cost of a frame should
 // stay the same as the run gets longer, and nearly the same as homes are added.
-import ratepicker { Burst, Card, Driver, HomeId, Report }
+import ratepicker { Burst, Card, Driver, HomeId, Report, Settings, TimeLimit }
 
 // Answers each first try, and loses about one frame in eight.
 type QuickCard { noise: u64 = 1 }
@@ -40,23 +40,26 @@ fn measure(homes: Int, depth: Int, frames: Int) {
   )
 }
 
-// Uses up every chain, and never gets an answer.
-type SilentCard {}
+// Never makes a try, so each burst counts as if it had used every retry.
+type StuckCard {}
 
-SilentCard is Card {
+StuckCard is Card {
   fn transmit(self, _home: HomeId, burst: Burst) -> Report {
-    Report { burst_id: burst.id, attempts: [2, 1, 1, 1], arrived: 0 }
+    Report { burst_id: burst.id, attempts: [0; 4], arrived: 0 }
   }
 }
 
-// The worst case for one call. Every home is out of reach, so they all sit out their turns
-// together, and one call in each round goes through the whole line 32 times.
-fn measure_outage(homes: Int) {
+// The worst case for one call. Every burst costs all that the time limit allows, so the homes pay
+// off their debts together, and one call goes through the whole line once for each millisecond.
+fn measure_debts(homes: Int, time_limit_us: TimeLimit) {
   var driver = Driver(), longest = List<F64>(), total_ns = 0.0
-  for _ in 0..homes { _ = driver.enqueue(driver.add_home(), 1500) }
+  for _ in 0..homes {
+    id = driver.add_home(Settings { time_limit_us })
+    while driver.enqueue(id, 2304) is not none {}
+  }
 
-  rounds = 200
-  with Card = SilentCard {} {
+  rounds = 50
+  with Card = StuckCard {} {
     for _ in 0..rounds {
       var longest_ns = 0.0
       for _ in 0..homes {
@@ -73,7 +76,8 @@ fn measure_outage(homes: Int) {
 
   longest.sort_by(ns => ns)
   Console.print(
-    "{homes} homes out of reach: {(total_ns / F64(rounds * homes)).to_fixed(0)} ns a burst, "
+    "{homes} homes, stuck card, limit of {time_limit_us} us: "
+      + "{(total_ns / F64(rounds * homes)).to_fixed(0)} ns a burst, "
       + "and {(longest[rounds / 2] / 1000.0).to_fixed(0)} us for a typical round's longest call"
   )
 }
@@ -84,5 +88,7 @@ fn main() {
   measure(100, 64, 100_000_000)
   measure(10_000, 64, 100_000_000)
   measure(100, 1, 10_000_000)
-  for homes in [100, 1000, 10_000] { measure_outage(homes) }
+  for homes in [100, 1000, 10_000] {
+    for time_limit_us in [50_000, 1_000_000] { measure_debts(homes, TimeLimit(time_limit_us)) }
+  }
 }
