@@ -182,3 +182,29 @@ test "a home keeps its frames through 100,000 unanswered bursts" {
   expect driver.home(silent).missing().numbers().list() == [0, 1, 2]
   expect driver.drain() == [0, 0, 0]
 }
+
+// Never makes a try, and adds up what each home's bursts would have taken with every retry.
+type StuckCard { counted_ns: [Int; 2] = [0; 2] }
+
+StuckCard is Card {
+  fn transmit(edit self, home: HomeId, burst: Burst) -> Report {
+    @counted_ns[Int(home)] += burst.chain.worst_case_ns(burst.bytes)
+    Report { burst_id: burst.id, attempts: [0; 4], arrived: 0 }
+  }
+}
+
+test "the longest bursts and the most unequal weights keep to README.md's allowance" {
+  var driver = Driver(), card = StuckCard {}
+  (long_weight, short_weight) = each((1, 16), (16, 1))
+  long = driver.add_home(Settings { time_limit_us: u32.max_value() }, long_weight)
+  short = driver.add_home(Settings { time_limit_us: 16_000 }, short_weight)
+  while driver.enqueue(long, 2304) is not none {}
+  _ = driver.enqueue(short, 1)
+
+  allowance_ns = 941_000_000 / long_weight + 32_000_000 / short_weight
+  for _ in 0..100_000 {
+    _ = with Card = edit card { driver.serve_next() }
+    expect (card.counted_ns[0] / long_weight - card.counted_ns[1] / short_weight).abs()
+      <= allowance_ns
+  }
+}
