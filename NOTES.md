@@ -39,7 +39,7 @@
 - Resetting a home drops its queue, which is handed back, along with its statistics and all that was learned. Its receiver has to start again too. It keeps its weight and its balance.
 - The simulated card loses each frame by its own length on the air, with the chance that `Link.chance` gives.
 
-## Sharing the air
+### Sharing the air
 - A home in a Driver has a weight from 1 to 16, and 1 by default. Changing it changes nothing else, not even the home's balance.
 - A home is busy if it has a frame queued when a turn is asked for. It's silent from its fourth unanswered burst in a row until it answers or is reset.
 - A burst counts for the airtime of all its reported tries, probes included. If its report is refused or has no tries, it counts as if it had used every retry. The home's statistics don't count that.

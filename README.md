@@ -1,5 +1,5 @@
 # ratepicker
-The rate control and retransmission of a wireless card driver, as a Stet package. It learns which speeds work for each neighbor (a *home*), fills the card's four-stage retry chains, builds each burst to fit a time limit, and resends only the frames that are missing. It comes with a simulated card.
+The rate control and retransmission of a wireless card driver, as a Stet package. It learns which speeds work for each neighbor (a *home*), fills the card's four-stage retry chains, builds each burst to fit a time limit, resends only the frames that are missing, and shares the air among homes by time. It comes with a simulated card.
 
 ## Using it
 Add it to your project with `stet add DIR village/ratepicker`, where DIR is this folder.
@@ -73,6 +73,32 @@ This prints `refused: the report isn't about the burst that's in flight`, and th
 | `probes()`, `probe_airtime_ns()` | What probing has cost |
 | `missing()`, `room()`, `is_acknowledged(number)` | The queue |
 
+## How it shares the air
+A Driver gives busy homes airtime in proportion to their weights, whatever their speeds, frame sizes, windows and time limits. A weight is a whole number from 1 to 16, and 1 by default.
+
+```stet
+import village/ratepicker { Driver, Settings }
+
+fn main() {
+  var driver = Driver()
+  house = driver.add_home()
+  clinic = driver.add_home(Settings { window: 32 }, weight: 4)
+
+  // You can change a weight at any time. The home keeps its frames and all that it has learned.
+  driver.set_weight(house, 2)
+  Console.print("clinic {driver.weight(clinic)}, house {driver.weight(house)}")
+}
+```
+This prints `clinic 4, house 2`. While both are busy, the clinic gets two thirds of the air. A reset keeps a home's weight.
+
+- **The allowance.** A home's allowance is 16 ms plus the highest time limit that it has had, and at most 941 ms. Take two homes that stay busy and aren't silent, and divide each one's airtime and allowance by its weight. Over any stretch, however long, the airtimes differ by no more than the sum of the allowances. With the default settings and weights, that's 132 ms. A burst whose report is refused or has no tries counts as if it had used every retry.
+- **Light homes go first.** If you queue a frame for an idle home that hasn't been taking more than its share, it gets the next turn, behind any other such homes. An idle home saves up at most 16 ms for that. So a call can still have to wait if it needs more than that while the busy homes have one burst each, as it may behind many homes with high time limits.
+- **Silent homes get a tenth of the air between them,** while any other is busy. A home is silent from its fourth unanswered burst in a row until it answers or is reset.
+
+NOTES.md has the exact rules.
+
+**What distant homes give up.** Equal airtime carries less on a slow link. Beside a home at 28 dB, one at 4 dB gets 2.3 Mbit/s, where turns of a burst each gave it 3.5. The near home goes from 13.5 to 27. To give a distant home more, raise its weight. A home that fades out is also tried less often, whatever its weight: with ten silent homes and one that's busy, each is tried about once a second, so it can take that long to notice that it's back.
+
 ## How it chooses a speed
 It takes the speed whose bit rate, times the share of bytes that have lately arrived at it, is highest. On the simulated card, with the default settings and a full queue, that delivers about this much payload, in Mbit/s:
 
@@ -89,15 +115,16 @@ That's about 85% to 95% of what the best fixed speed gives. The one rule falls s
 - **Probing isn't free.** Where the slowest speed is the best, it costs up to its share of the air.
 
 ## What it costs
-A home takes about 700 bytes, whatever its traffic. bench/main.stet measured 8 to 11 ns a frame with full queues, from one home to 10,000, and about 80 ns a burst when each has a single frame.
+A home in a Driver takes under 900 bytes, whatever its traffic. bench/main.stet measured 8 to 13 ns a frame with full queues, from one home to 10,000, and about 80 ns a burst when each has a single frame.
 
-**The work of `serve_next` is constant on average, but not for each call.** A home that doesn't answer sits out up to 32 turns, and passing over it is one step of the line. When every home is out of reach, one call may go through the whole line 32 times:
+**The work of `serve_next` is constant on average, but not for each call.** A home that has had more than its share is passed over until the others catch up, and each time is one step. A burst makes at most one step of work for each millisecond of its airtime, rounded up, however many homes there are. That's at most 50 with the default time limit, and 925 with any. But the steps can come together, and one call may take up to 926 for each busy home. The worst case is a card that's stuck, so that every burst counts with all its retries:
 
-| Homes out of reach | The longest call in a round of turns | The average call |
+| Busy homes | The longest call, with the default time limit | With a limit of 1 s |
 |-|-|-|
-| 100 | 15 us | 0.3 us |
-| 1,000 | 150 us | 0.3 us |
-| 10,000 | 1.6 ms | 0.3 us |
+| 100 | 20 us | 0.4 ms |
+| 1,000 | 0.2 ms | 4 ms |
+| 10,000 | 2 ms | 40 ms |
+| The average call, with any number | 0.3 us | 4 us |
 
 If each call has a deadline, allow for that, or schedule `Home`s yourself. A burst that has to be resent costs its work again.
 
@@ -120,16 +147,18 @@ These hold whatever the card reports. Airtime means the package's own formula: 3
 - That home changes just as it would if you'd given it the card's report yourself, and no other home changes. The `Turn` names it, and just the frames that left its queue. A `CardFault` names it too, and then it keeps its frames and no speed is judged.
 - No two bursts have the same id, even to different homes or across a reset. So a report on an earlier burst is always a `CardFault`.
 - `enqueue` queues the frame at the size that you gave, unless the window is full.
-- `add_home` and `reset_home` give a new home with all of your settings. A reset hands back the missing frames, and ends any sitting out. Nothing else drops a frame, takes back an acknowledgment or changes a home's settings.
-- Every home with a missing frame is in the line, and never has more than 32 turns left to sit out.
-- One call of `serve_next` takes at most 33 steps for each home in the line, plus one. Over a Driver's life, there are at most 33 steps for each burst, and one for each other call.
-- `serve_next` ends and never allocates, apart from what your card does. That's proved with a card that only returns a report, which may be any report (proved.stet). `enqueue` and `reset_home` never allocate.
+- `add_home` and `reset_home` give a new home with all of your settings. A reset hands back the missing frames. Nothing else drops a frame, takes back an acknowledgment or changes a home's settings.
+- A home has the weight that you last gave it. `set_weight` changes no home's queue or statistics. Only a turn changes what a home has saved up or owes, so a reset or a new weight doesn't.
+- Two homes that are busy at every turn, aren't silent and keep their weights get airtime in proportion to them, within the allowance above. That's from any state, for any number of turns, whatever else you call (proofs/sharing.stet).
+- Every home with a missing frame is in line. If you keep asking for turns, it gets one, unless you reset it or add homes without end. No limit on the wait is proved.
+- One call of `serve_next` takes at most 926 steps for each busy home. Over a Driver's life, there's at most one step for each millisecond that each burst counts for, rounded up, and none for any other call.
+- `serve_next` ends and never allocates, apart from what your card does. That's proved with a card that only returns a report, which may be any report (proved.stet). `enqueue`, `set_weight` and `reset_home` never allocate.
 
 **Where the proofs stop:**
 - They believe the card. A bitmap that wrongly names a frame that was sent will lose it, and a card that makes more tries than it reports can overrun the time limit.
 - They take for granted that a card has one numbering: either one Driver or one `BurstIds`. Nothing stops you from making a second for the same card, and its ids would repeat the first's.
 - They take for granted that your card doesn't itself call a Home or the Card port.
-- They count steps of the line, and not time. That a step and a burst each take bounded time is only measured.
+- They count steps, and not time. That a step and the rest of a turn each take bounded time is only measured.
 - They're about calls that return, and don't rule out a panic. See the last section.
 
 ## What's only tested
@@ -140,9 +169,10 @@ These hold whatever the card reports. Airtime means the package's own formula: 3
 - That a bitmap is accepted when it also acknowledges frames of earlier bursts.
 - That probes do get sent and at which speeds, and that a burst is as long as it could be.
 - The counts of delivered and resent frames and of probes, and the reason that's given for a refused report.
-- The Driver's order of turns, including how many a silent home sits out, and so that every busy home gets one. It's compared with a plain list of Homes, with a card that answers, is silent or misreports.
+- The Driver's exact order of turns: that light homes go first, that a home is silent from its fourth unanswered burst, the silent homes' tenth, and that nobody owes for air that nobody else wanted. It's compared with a plain list of Homes, with a card that answers, is silent or misreports.
+- The shares and delays on the simulated card (tests/sharing.tests). Behind 30 busy homes at 10 dB, 95% of a call's frames arrive within 12 ms.
 
 ## What's checked at run time
-Indexes and arithmetic that aren't proved safe are checked as they run, and panic if they fail. One such is a `HomeId` that's beyond a Driver's homes. An id from another Driver isn't noticed if it's in range.
+Indexes and arithmetic that aren't proved safe are checked as they run, and panic if they fail. One such is a `HomeId` that's beyond a Driver's homes, and another is a weight outside 1 to 16. An id from another Driver isn't noticed if it's in range.
 
 The simulated card checks on every burst that no acknowledged frame is resent, the window is kept and the chain ends at the most robust speed.

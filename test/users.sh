@@ -33,6 +33,7 @@ refused() {
 prints 1 "5000 frames delivered, now at 39000 kbit/s"
 prints 2 "refused: the report isn't about the burst that's in flight
 the clinic got frames [0]"
+prints 3 "clinic 4, house 2"
 
 # No burst starts without the card's numbering, with a throwaway one, or with a copy of it.
 refused 's/start_burst(edit ids)/start_burst()/' arg-count
