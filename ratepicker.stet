@@ -81,7 +81,7 @@ pub type Driver {
     slot.home.in_flight is none and @scheduler.standing(number) == standing_of(slot.home)
   }
 
-  // A home never owes more than one of its bursts could take.
+  // A home never owes more than one of its bursts could take, at the highest limit that it has had.
   claim every number, slot in @slots {
     slot.home.settings.time_limit_us <= slot.highest_limit_us
       and @scheduler.debt(number) <= Int(slot.highest_limit_us) * 1000

@@ -23,6 +23,7 @@ pub type Line {
       and place.ahead == @order.get(at - 1)
       and place.behind == @order.get(at + 1)
   }
+  claim every place in @places { place.is_taken or place.behind is none }
 
 pub fn Line.new() -> Line { Line {} }
 
@@ -65,7 +66,7 @@ pub fn Line.remove(edit self, home: Size) {
 
   Place { is_taken, ahead, behind } = @places[home]
   if not is_taken { return }
-  @places[home].is_taken = false
+  @places[home] = Place {}
   if ahead is some(other) { @places[other].behind = behind } else { @front = behind }
   if behind is some(other) { @places[other].ahead = ahead } else { @back = ahead }
   @order = proof_only(without_home(@order, home))
