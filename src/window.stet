@@ -53,7 +53,8 @@ pub type WindowSize = Int where 1 <= it <= max_frames
 // The frames that were chosen for a burst, and their length on the air.
 pub data Selection { frames: Frames, bytes: BurstBytes }
 
-// The queue is exactly as long as the receiver's window, so whatever is in it may be sent.
+// A frame is only queued within the receiver's window. But the window may then shrink, and the
+// frames that it leaves outside have to wait until it slides up to them.
 pub type Window {
   pub readonly size: WindowSize,
   // The oldest frame that isn't acknowledged, or end if there's none.
@@ -62,7 +63,7 @@ pub type Window {
   waiting: u64 = 0,            // Bit i is set if frame start + i is queued and isn't acknowledged.
   // Indexed by a frame's number, modulo 64.
   pub readonly sizes: [FrameSize; max_frames] = [1; max_frames],
-} where start <= end <= start + size
+} where start <= end <= start + max_frames
   claim if @waiting == 0 { @start == @end } else { has_bit(@waiting, 0) }
   claim every at in 0..64 {
     if has_bit(@waiting, at) { @start + at < @end }
@@ -72,13 +73,16 @@ Window is Equal
 
 pub fn Window.new(size: WindowSize) -> Window { Window { size } }
 
+// Every frame stays queued, even if it's now beyond the window.
+pub fn Window.resize(edit self, size: WindowSize) { @size = size }
+
 // The frames that are queued and aren't acknowledged.
 pub fn Window.missing(self) -> Frames { Frames { first: @start, bits: @waiting } }
 
 pub fn Window.is_empty(self) -> Bool { @waiting == 0 }
 
 // How many more frames can be queued now.
-pub fn Window.room(self) -> Int { @start + @size - @end }
+pub fn Window.room(self) -> Int { max(@start + @size - @end, 0) }
 
 // The size that a missing frame was queued with.
 pub spec fn Window.size_of(self, number: Int) -> Int { @sizes[number.floor_mod(max_frames)] }
@@ -113,12 +117,12 @@ pub fn Window.push(edit self, size: FrameSize) -> Size? {
   number
 }
 
-// Chooses the oldest missing frames, for as long as they keep within both limits. It never skips a
-// frame to fit a later one, since the oldest is the one that holds the window back.
+// Chooses the oldest missing frames, for as long as they keep within the window and both limits. It
+// never skips a frame to fit a later one, since the oldest is the one that holds the window back.
 pub fn Window.select(self, max_count: Int, max_bytes: Int) -> Selection {
   claim result.frames.first == @start and (result.frames.bits & ~@waiting) == 0
   claim result.bytes == @length_of(result.frames) and result.bytes <= max(max_bytes, 0)
-  claim @start + result.frames.bits.bit_width() <= @end
+  claim @start + result.frames.bits.bit_width() <= min(@end, @start + @size)
   claim every at in 0..64 {
     if has_bit(@waiting, at) and at < result.frames.bits.bit_width() {
       has_bit(result.frames.bits, at)
@@ -134,7 +138,7 @@ pub fn Window.select(self, max_count: Int, max_bytes: Int) -> Selection {
     invariant left == 0 or (@waiting & ~left).bit_width() <= left.trailing_zeros()
     invariant bytes == @length_of(Frames { first: @start, bits: @waiting & ~left })
 
-    if left == 0 { break }
+    if left == 0 or left.trailing_zeros() >= @size { break }
     longer = bytes + @sizes[(@start + left.trailing_zeros()) % max_frames] + framing_bytes
     if longer > max_bytes { break }
     proof one_more_frame(

@@ -30,17 +30,33 @@ test "a small frame doesn't overtake a large one that didn't fit" {
   expect window.select(64, 1000) == Selection { frames: Frames { first: 0, bits: 1 }, bytes: 140 }
 }
 
-type Step = push(FrameSize, u8) | acknowledge(u64) | select(u8, u16)
+test "frames that a smaller window leaves outside wait until it slides up to them" {
+  var window = filled(8)
+  _ = window.acknowledge(0b0110)
+  window.resize(4)
+  expect window.missing().numbers().list() == [0, 3, 4, 5, 6, 7]
+  expect window.room() == 0 and window.push(100) is none
+  expect window.select(64, 10_000).frames.numbers().list() == [0, 3]
+
+  _ = window.acknowledge(0b0001)
+  expect window.room() == 0 and window.select(64, 10_000).frames.numbers().list() == [3, 4, 5, 6]
+  _ = window.acknowledge(0b0011)
+  expect window.room() == 1 and window.push(100) == 8
+}
+
+type Step = push(FrameSize, u8) | acknowledge(u64) | select(u8, u16) | resize(WindowSize)
 
 // The plain version: every frame there has ever been, in a list.
 data PlainFrame { number: Int, size: Int, is_acknowledged: Bool = false }
 
-test "a window agrees with a plain list" (size: WindowSize, steps: List<Step>) {
-  var window = Window(size), plain = List<PlainFrame>()
+test "a window agrees with a plain list" (first_size: WindowSize, steps: List<Step>) {
+  var size = first_size, window = Window(first_size), plain = List<PlainFrame>()
   for step in steps {
     missing = plain.filter(frame => not frame.is_acknowledged)
     oldest = missing.first()?.number else plain.size
     expect window.missing().numbers().list() == missing.map(frame => frame.number)
+    expect window.room()
+      == (if plain.size < oldest + size { oldest + size - plain.size } else { 0 })
 
     match step {
       :push(frame_size, count) => for _ in 0..Int(count) % 70 {
@@ -57,11 +73,15 @@ test "a window agrees with a plain list" (size: WindowSize, steps: List<Step>) {
         for number in fresh { plain[number].is_acknowledged = true }
       }
       :select(max_count, max_bytes) => {
-        var chosen = copy missing.first_items(max_count)
+        var chosen = missing.first_items(max_count).filter(frame => frame.number < oldest + size)
         while chosen.sum(frame => frame.size + 40) > max_bytes { _ = chosen.pop() }
         selection = window.select(max_count, max_bytes)
         expect selection.frames.numbers().list() == chosen.map(frame => frame.number)
         expect selection.bytes == chosen.sum(frame => frame.size + 40)
+      }
+      :resize(new_size) => {
+        window.resize(new_size)
+        size = new_size
       }
     }
   }
