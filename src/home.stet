@@ -93,9 +93,9 @@ pub type Home {
 
   // Probing keeps within its share at every moment, even with all that it has saved up.
   claim @prober.spent_ns * 100 + @prober.credit <= @totals.airtime_ns * @settings.probe_percent
-  claim every pub method {
-    @prober.spent_ns >= old @prober.spent_ns and @settings == old @settings
-  }
+  claim every pub method { @prober.spent_ns >= old @prober.spent_ns }
+
+  claim every pub method except [set_window] { @settings == old @settings }
 
 pub fn Home.new(settings: Settings = Settings {}) -> Home {
   claim result.settings == settings and result.totals == Totals {} and result.in_flight is none
@@ -103,6 +103,13 @@ pub fn Home.new(settings: Settings = Settings {}) -> Home {
   claim not result.was_sent(0) and every rate: Rate { result.estimate(rate).sent == 0 }
 
   Home { settings, window: Window(settings.window), prober: Prober(settings.probe_percent) }
+}
+
+// Takes up the window that the home's receiver has announced. Frames that are now beyond it stay
+// queued, and wait for it to reach them. A burst that's in flight is left to finish.
+pub fn Home.set_window(edit self, window: WindowSize) {
+  @settings.window = window
+  @window.resize(window)
 }
 
 // Queues a frame and returns its number, or returns none if the receiver's window has no room. The
@@ -237,6 +244,7 @@ spec fn Home.may_send(self, burst: Burst) -> Bool {
     and burst.frames.has(@window.start)
     and (burst.frames.bits & ~@missing().bits) == 0
     and @window.start + burst.frames.bits.bit_width() <= @window.end
+    and burst.frames.bits.bit_width() <= @settings.window
     and (every at in 0..64 {
       if at < burst.frames.bits.bit_width() and @missing().has(@window.start + at) {
         burst.frames.has(@window.start + at)

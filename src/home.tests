@@ -149,6 +149,51 @@ test "a speed's past doesn't age while that speed is on the air" {
   expect home.estimate(:mcs0).success_percent() == 50
 }
 
+test "a window can grow while a burst is in flight" {
+  var home = Home(Settings { window: 4 })
+  home.fill(1500)
+  expect home.started().frames.numbers().list() == [0, 1, 2, 3]
+  home.set_window(16)
+  expect home.room() == 12
+  expect home.report([1, 0, 0, 0], 0b1011) == [0, 1, 3]
+  expect home.room() == 14
+  expect home.started().frames.numbers().list() == [2]
+}
+
+test "a burst that's in flight when the window shrinks is still credited with all that arrived" {
+  var home = clear_sky()
+  expect home.started().frames.count() == 17
+  home.set_window(4)
+  expect home.report([1, 0, 0, 0], 0b1_0000_0000_0010_0010) == [1, 5, 16]
+  expect home.counts()[7] == (17, 3) and home.missing().count() == 61 and home.room() == 0
+  expect home.started().frames.numbers().list() == [0, 2, 3]
+}
+
+test "a bitmap can acknowledge earlier frames that are now beyond the window, but no unsent one" {
+  var home = clear_sky()
+  _ = home.started()
+  home.set_window(2)
+  home.cancel_burst()
+  expect home.started().frames.numbers().list() == [0, 1]
+  expect home.report([1, 0, 0, 0], 1 << 17) fails :arrived_without_being_sent
+  expect home.report([1, 0, 0, 0], 1 << 16 | 1) == [0, 16]
+}
+
+test "setting a window and setting it back leaves a home as it was" {
+  var home = clear_sky(Settings { window: 20, time_limit_us: 30_000, probe_percent: 9 })
+  _ = home.started()
+  _ = home.report([2, 1, 0, 0], 0b110)
+  if each(false, true) { _ = home.started() }
+  before = home
+
+  window = WindowSize(each(1, 19, 20, 21, 64))
+  home.set_window(window)
+  expect home.settings == Settings { window, time_limit_us: 30_000, probe_percent: 9 }
+  expect (home == before) == (window == 20)
+  home.set_window(20)
+  expect home == before
+}
+
 // Runs clean bursts until the home starts a probe, and returns that.
 fn Home.first_probe(edit self, size: FrameSize) -> Burst? {
   for _ in 0..100 {
@@ -171,6 +216,18 @@ test "a probe is a short burst with one try at a new speed, and a success is put
   expect home.probe_airtime_ns() == 4_094_560 and home.totals.bursts == 9
   _ = home.report([1, 0, 0, 0], 0b1111)
   expect home.best_rate() == :mcs1
+}
+
+test "a probe keeps to a window that has shrunk" {
+  var home = Home()
+  for _ in 0..9 {
+    home.fill(1500)
+    _ = home.report([1, 0, 0, 0], home.started().frames.bits)
+  }
+
+  home.set_window(2)
+  probe = home.started()
+  expect probe.is_probe and probe.frames.numbers().list() == [45, 46]
 }
 
 test "a reported try earns exactly its share of probing time" {

@@ -24,6 +24,7 @@ fn Average.add(edit self, sent: [Int], arrived: [Int]) {
 }
 
 type Books {
+  window: Int,
   frames: List<Frame> = [],
   sent: [Int; 8] = [0; 8],
   arrived: [Int; 8] = [0; 8],
@@ -36,6 +37,15 @@ type Books {
 }
 
 fn Books.missing(self) -> List<Frame> { @frames.filter(frame => not frame.is_acknowledged) }
+
+fn Books.is_in_window(self, number: Int) -> Bool {
+  number < (@missing().first()?.number else @frames.size) + @window
+}
+
+fn Books.set_window(edit self, edit home: Home, window: WindowSize) {
+  home.set_window(window)
+  @window = window
+}
 
 fn try_ns(rate: Rate, frames: [Frame]) -> Int {
   300_000 + frames.sum(frame => (frame.size + 40) * 8_000_000.ceil_div(rate.kbps))
@@ -50,6 +60,7 @@ fn worst_ns(burst: Burst, frames: [Frame]) -> Int {
 fn Books.start(edit self, burst: Burst, settings: Settings) -> List<Frame> {
   var frames =
     copy @missing().first_items(if @is_quiet { 1 } else if burst.is_probe { 4 } else { 64 })
+  frames.retain(frame => @is_in_window(frame.number))
   while worst_ns(burst, frames) > Int(settings.time_limit_us) * 1000 { _ = frames.pop() }
   expect burst.frames.numbers().list() == frames.map(frame => frame.number)
   expect frames.all(frame => burst.frame_bytes(frame.number) == frame.size + 40)
@@ -99,7 +110,15 @@ fn Books.judge(edit self, burst: Burst, frames: [Frame], attempts: [u8; 4], arri
 
 // The card makes some of the chain's tries, and reports whichever frames the noise doesn't hide. A
 // wild one may also report frames that were never sent.
-data Round { size: FrameSize, new_frames: u8, tries: u8, noise: u64, is_wild: Bool }
+data Round {
+  size: FrameSize,
+  new_frames: u8,
+  tries: u8,
+  noise: u64,
+  is_wild: Bool,
+  window_before_burst: WindowSize?,
+  window_in_flight: WindowSize?,
+}
 
 test "a home agrees with plain bookkeeping" (
   window: WindowSize,
@@ -108,24 +127,27 @@ test "a home agrees with plain bookkeeping" (
   rounds: List<Round>,
 ) {
   settings = Settings { window, time_limit_us: 16_000 + 4 * u32(extra_us), probe_percent }
-  var home = Home(settings), ids = BurstIds(), books = Books {}
+  var home = Home(settings), ids = BurstIds(), books = Books { window }
 
   // Going through the rounds several times gives the home long enough to probe and change speed.
   for round in rounds + rounds + rounds {
     for _ in 0..round.new_frames % 80 {
       number = books.frames.size
-      has_room = number < (books.missing().first()?.number else number) + window
+      has_room = books.is_in_window(number)
       expect home.enqueue(round.size) == if has_room { some(number) } else { none }
       if not has_room { break }
       books.frames.push(Frame { number, size: round.size })
     }
 
+    if round.window_before_burst is some(size) { books.set_window(edit home, size) }
     burst = home.start_burst(edit ids) else {
       expect books.missing().is_empty()
       continue
     }
 
     frames = books.start(burst, settings)
+    if round.window_in_flight is some(size) { books.set_window(edit home, size) }
+
     var report = Report { burst_id: burst.id, attempts: [0; 4], arrived: 0 }
     var tries = List<Rate>(), arrived = List<Int>(), is_possible = true
     for index, stage in burst.chain.stages {
@@ -165,6 +187,7 @@ test "a home agrees with plain bookkeeping" (
       expect home.is_acknowledged(number) == (books.frames.get(number)?.is_acknowledged else false)
     }
 
+    expect home.settings == Settings { ..settings, window: books.window }
     expect home.totals.delivered == books.frames.count(frame => frame.is_acknowledged)
     expect home.totals.resent == books.resent and home.totals.airtime_ns == books.airtime_ns
     expect home.probe_airtime_ns() == books.probe_ns and home.probes() == books.probes
