@@ -112,14 +112,19 @@ pub type Driver {
     }
   }
 
-  // Only a reset takes back an acknowledgment or changes a home's settings.
+  // Only a reset takes back an acknowledgment.
   claim every pub method except [reset_home] {
     every at, slot in old @slots {
-      @slots.get(at) is some(now)
-        and now.home.settings == slot.home.settings
-        and every number: Int {
-          if slot.home.is_acknowledged(number) { now.home.is_acknowledged(number) }
-        }
+      @slots.get(at) is some(now) and every number: Int {
+        if slot.home.is_acknowledged(number) { now.home.is_acknowledged(number) }
+      }
+    }
+  }
+
+  // Only a reset or a new window changes a home's settings.
+  claim every pub method except [reset_home, set_window] {
+    every at, slot in old @slots {
+      @slots.get(at) is some(now) and now.home.settings == slot.home.settings
     }
   }
 
@@ -183,6 +188,12 @@ pub fn Driver.set_weight(edit self, id: HomeId, weight: Weight) {
   }
 
   @scheduler.set_weight(Int(id), weight)
+}
+
+// Takes up the window that a home's receiver has announced. The home keeps its frames, its
+// statistics and its place in the order of turns. Frames beyond the new window wait for it.
+pub fn Driver.set_window(edit self, id: HomeId, window: WindowSize) {
+  @slots[id].home.set_window(window)
 }
 
 // Starts a home afresh from frame 0, as when its radio has rejoined with an empty window. Returns

@@ -123,6 +123,27 @@ test "a reset takes up each of the new settings, and forgets the rest" {
   expect driver.home(id) == Home(settings)
 }
 
+test "a larger window makes room, and the home keeps its frames, weight and other settings" {
+  var driver = Driver()
+  id = driver.add_home(Settings { window: 8, time_limit_us: 20_000, probe_percent: 10 }, weight: 3)
+  for number in 0..8 { expect driver.enqueue(id, 1500) == number }
+  expect driver.enqueue(id, 1500) is none
+
+  driver.set_window(id, 32)
+  home = driver.home(id)
+  expect home.settings == Settings { window: 32, time_limit_us: 20_000, probe_percent: 10 }
+  expect driver.weight(id) == 3
+  expect home.missing().numbers().list() == [0, 1, 2, 3, 4, 5, 6, 7] and home.room() == 24
+  expect driver.enqueue(id, 1500) == 8
+}
+
+test "a home keeps its place in the order of turns when its window is set" {
+  var driver = Driver()
+  ids = [3, 0, 1, 2].map(frames => driver.home_with(frames))
+  driver.set_window(ids[each(0..4)], each(1, 64))
+  expect driver.drain() == [0, 2, 3, 0, 3, 0]
+}
+
 // Never hears from home 0, and delivers the oldest frame of each burst to any other.
 type DeadLinkCard {}
 
@@ -159,6 +180,17 @@ test "a silent home gets a tenth of the air" {
   silent_ns = driver.home(silent).totals.airtime_ns - before[0]
   other_ns = driver.home(other).totals.airtime_ns - before[1]
   expect (other_ns - 9 * silent_ns).abs() < 1_000_000
+}
+
+test "a silent home stays silent when its window is set" {
+  var driver = Driver()
+  silent = driver.home_with(1)
+  other = driver.add_home(Settings { window: 1 })
+  for _ in 0..100 { _ = driver.turns_of_other(other) }
+  for window in [1, 64, 64, 8] {
+    driver.set_window(silent, window)
+    expect driver.turns_of_other(other) >= 45
+  }
 }
 
 test "a reset lets a silent home have its next turn" {

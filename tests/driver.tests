@@ -16,6 +16,7 @@ type Step =
   | enqueue(Which, FrameSize, u8)
   | reset(Which, WindowSize, u16, Percent)
   | set_weight(Which, Weight)
+  | set_window(Which, WindowSize)
   | serve(Behavior, u8)
   | trickle(Which, FrameSize, u8)  // A frame is queued before each of some turns.
 
@@ -183,6 +184,10 @@ test "a driver agrees with a plain list of homes" (
       :set_weight(which, weight) => {
         driver.set_weight(ids[which], weight)
         model.weights[which] = weight
+      }
+      :set_window(which, window) => {
+        driver.set_window(ids[which], window)
+        model.homes[which].set_window(window)
       }
       :serve(behavior, turns) => for _ in 0..=turns { model.serve(edit driver, behavior) }
       :trickle(which, size, turns) => for _ in 0..=turns {
