@@ -108,6 +108,12 @@ pub fn SimulatedCard.set_link(edit self, home: HomeId, link: Link) {
   neighbor.link = link
 }
 
+// The receiver keeps all that it has received, even beyond the new window.
+pub fn SimulatedCard.set_window(edit self, home: HomeId, window: WindowSize) {
+  edit neighbor = @neighbors.get(home) else panic("that home isn't connected")
+  neighbor.receiver.window = window
+}
+
 // How many frames the home has received with none missing before them.
 pub fn SimulatedCard.received(self, home: HomeId) -> Int {
   (@neighbors.get(home) else panic("that home isn't connected")).receiver.start

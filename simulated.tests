@@ -1,4 +1,4 @@
-import ./ratepicker { BurstIds, Driver, FrameSize, Home, Settings }
+import ./ratepicker { BurstIds, Driver, FrameSize, Frames, Home, Settings }
 
 fn burst_of(frames: Int) -> Burst {
   var home = Home(), ids = BurstIds()
@@ -21,6 +21,30 @@ test "the card catches a frame beyond the window" {
   card.connect(id, Link { snr_db: 60.0 }, window: 2)
   expect card.neighbors.get(id)?.breach(burst_of(2)) is none
   expect card.neighbors.get(id)?.breach(burst_of(3)) == :beyond_window
+}
+
+test "the card goes by a receiver's new window" {
+  var driver = Driver(), card = SimulatedCard(1)
+  id = driver.add_home()
+  card.connect(id, Link { snr_db: 60.0 }, window: each(1, 64))
+  card.set_window(id, 3)
+  expect card.neighbors.get(id)?.breach(burst_of(3)) is none
+  expect card.neighbors.get(id)?.breach(burst_of(4)) == :beyond_window
+}
+
+test "a receiver keeps its link and its frames, even those beyond its new window" {
+  var driver = Driver(), card = SimulatedCard(1)
+  id = driver.add_home()
+  link = Link { snr_db: 60.0, answer_loss: 0.0 }
+  card.connect(id, link)
+  six = burst_of(6)
+  _ = card.transmit(id, Burst { ..six, frames: Frames { first: 0, bits: 0b111101 } })
+
+  card.set_window(id, 1)
+  expect card.received(id) == 1 and card.neighbors.get(id)?.link == link
+  expect card.neighbors.get(id)?.breach(burst_of(1)) == :resent_after_acknowledgment
+  hole = Burst { ..six, frames: Frames { first: 1, bits: 1 } }
+  expect card.transmit(id, hole).arrived == 0b11111 and card.received(id) == 6
 }
 
 test "when every answer is lost, the frames arrive but the card uses up the chain" {

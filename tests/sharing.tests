@@ -1,13 +1,15 @@
-// How homes share the air on the simulated card.
-import ratepicker { Burst, Card, Driver, HomeId, Report, Settings, Totals, Turn, Weight }
+// How homes share the air on the simulated card, and what a new window does to them.
+import ratepicker {
+  Burst, Card, Driver, HomeId, Rate, Report, Settings, Totals, Turn, Weight, WindowSize,
+}
 import ratepicker/simulated { Link, SimulatedCard }
 
 type Village { driver: Driver = Driver(), card: SimulatedCard, refilled: List<HomeId> = [] }
 
 fn Village.new(seed: Int) -> Village { Village { card: SimulatedCard(seed) } }
 
-fn Village.add_idle(edit self, snr_db: F64) -> HomeId {
-  id = @add(snr_db)
+fn Village.add_idle(edit self, snr_db: F64, settings: Settings = Settings {}) -> HomeId {
+  id = @add(snr_db, settings)
   _ = @refilled.pop()
   id
 }
@@ -29,6 +31,11 @@ fn Village.reset(edit self, id: HomeId, snr_db: F64) {
   settings = @driver.home(id).settings
   _ = @driver.reset_home(id, settings)
   @card.connect(id, Link { snr_db }, settings.window)
+}
+
+fn Village.set_window(edit self, id: HomeId, window: WindowSize) {
+  @driver.set_window(id, window)
+  @card.set_window(id, window)
 }
 
 fn Village.refill(edit self) {
@@ -300,4 +307,61 @@ test "homes that empty their queues at each turn leave the silent homes their te
   for _ in 0..each(1, 5) { _ = village.add(28.0, Settings { window: 1 }) }
   dark = village.add(-20.0)
   expect 9.5 <= village.measure().percent(dark) <= 10.5
+}
+
+test "a home keeps its statistics and its frame numbers when its window shrinks" {
+  var village = Village(each(1..=3)), queued = 0
+  id = village.add_idle(28.0)
+  while village.driver.home(id).totals.delivered < 5000 {
+    while queued < 5000 and village.driver.enqueue(id, 1500) is not none { queued += 1 }
+    _ = village.serve()
+  }
+
+  before = copy village.driver.home(id)
+  village.set_window(id, 4)
+  after = village.driver.home(id)
+  expect after.totals == before.totals and after.probes() == before.probes()
+  expect after.probe_airtime_ns() == before.probe_airtime_ns()
+  expect Rate.all.all(rate => after.estimate(rate) == before.estimate(rate))
+
+  for number in 5000..5004 { expect village.driver.enqueue(id, 1500) == number }
+  expect village.driver.enqueue(id, 1500) is none
+  while village.driver.home(id).missing().count() > 0 { _ = village.serve() }
+  expect village.driver.home(id).totals.delivered == 5004 and village.card.received(id) == 5004
+}
+
+test "a larger window is put to use in the very next second" {
+  var village = Village(each(1..=3))
+  id = village.add(28.0, Settings { window: 1 })
+  expect village.run(7).mbits(id) < 25.0
+  village.set_window(id, 64)
+  expect village.run(1).mbits(id) >= 45.0
+}
+
+test "setting the window that a home already has changes no burst and no turn" {
+  var plain = Village(each(1..=3))
+  _ = plain.add(28.0)
+  far = plain.add(4.0)
+  var set = copy plain
+  for _ in 0..10_000 {
+    set.set_window(far, 64)
+    expect set.serve() == plain.serve()
+  }
+
+  // The two runs took turns at the Card port.
+  expect Card.transmit.calls.size == 20_000
+  for pair in Card.transmit.calls.chunks(2) { expect pair[0].args.burst == pair[1].args.burst }
+}
+
+test "a new window leaves a run of unanswered bursts, and a reset takes its own window" {
+  var village = Village(1)
+  id = village.add_idle(-20.0, Settings { window: 8 })
+  _ = village.driver.enqueue(id, 1500)
+  for _ in 0..6 { _ = village.serve() }
+  expect village.driver.home(id).totals.unanswered_run == 6
+
+  village.set_window(id, 64)
+  expect village.driver.home(id).totals.unanswered_run == 6
+  expect village.driver.reset_home(id, Settings { window: 16 }).numbers().list() == [0]
+  expect village.driver.home(id).settings.window == 16
 }
