@@ -365,3 +365,35 @@ test "a new window leaves a run of unanswered bursts, and a reset takes its own 
   expect village.driver.reset_home(id, Settings { window: 16 }).numbers().list() == [0]
   expect village.driver.home(id).settings.window == 16
 }
+
+// The card panics at any frame that's beyond its receiver's window, or that it has acknowledged.
+test "a full queue drains through a window that has shrunk, with frames and answers being lost" {
+  var village = Village(each(1..=3))
+  id = village.add(12.0)
+  village.card.set_link(id, Link { snr_db: 12.0, answer_loss: 0.4 })
+  _ = village.run(2)
+  village.refill()
+  village.refilled = []
+  end = village.driver.home(id).missing().first + 64
+
+  village.set_window(id, each(1, 4, 63))
+  expect village.driver.enqueue(id, 1500) is none
+  while village.driver.home(id).missing().count() > 0 { _ = village.serve() }
+  expect village.driver.home(id).totals.delivered == end and village.card.received(id) == end
+}
+
+test "a new window before every turn doesn't change a home's share" {
+  var village = Village(each(1..=3)), restless_ns = 0
+  restless = village.add(each(28.0, 4.0))
+  _ = village.add(28.0, weight: 3)
+  windows = each<List<WindowSize>>([1, 64], [64, 1, 1, 1, 1, 1, 1, 1], [2, 33, 7])
+  var turns = 0
+  while village.card.elapsed_ns < 10_000_000_000 {
+    village.set_window(restless, windows[turns % windows.size])
+    start_ns = village.card.elapsed_ns
+    if village.serve().home == restless { restless_ns += village.card.elapsed_ns - start_ns }
+    turns += 1
+  }
+
+  expect 2_400_000_000 <= restless_ns <= 2_600_000_000
+}
