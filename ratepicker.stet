@@ -193,6 +193,11 @@ pub fn Driver.set_weight(edit self, id: HomeId, weight: Weight) {
 // Takes up the window that a home's receiver has announced. The home keeps its frames, its
 // statistics and its place in the order of turns. Frames beyond the new window wait for it.
 pub fn Driver.set_window(edit self, id: HomeId, window: WindowSize) {
+  claim never allocates
+  claim identical(@home(id), with_window((old self).home(id), window))
+  claim @changed_only(old self, id) and identical(@scheduler, old @scheduler)
+  claim if window == (old self).home(id).settings.window { identical(self, old self) }
+
   @slots[id].home.set_window(window)
 }
 
@@ -382,5 +387,11 @@ fn after_turn(take home: Home, next_burst_id: Size, report: Report) -> Home {
   var ids = homes.ids_from(next_burst_id)
   _ = home.start_burst(edit ids)
   _ = home.finish_burst(report) catch _ { home.cancel_burst() }
+  home
+}
+
+// What a new window makes of a Home that's used directly. Only claims call this.
+fn with_window(take home: Home, window: WindowSize) -> Home {
+  home.set_window(window)
   home
 }

@@ -6,6 +6,7 @@ part of ratepicker
 internal type Call =
   | add_home(Settings, Weight)
   | set_weight(HomeId, Weight)
+  | set_window(HomeId, WindowSize)
   | reset_home(HomeId, Settings)
   | enqueue(HomeId, FrameSize)
   | serve_next(Report)
@@ -44,6 +45,7 @@ fn make_call(edit driver: Driver, call: Call) -> Sent? {
   match call {
     :add_home(settings, weight) => _ = driver.add_home(settings, weight)
     :set_weight(id, weight) => driver.set_weight(id, weight)
+    :set_window(id, window) => driver.set_window(id, window)
     :reset_home(id, settings) => _ = driver.reset_home(id, settings)
     :enqueue(id, size) => _ = driver.enqueue(id, size)
     :serve_next(report) => return make_turn(edit driver, report)
@@ -80,7 +82,7 @@ fn keeps_sharing(driver: Driver, id: HomeId, call: Call) -> Bool {
   match call {
     :set_weight(changed, _) => changed != id
     :serve_next(_) => standing_of(driver.home(id)) == :busy
-    :add_home(_, _) | :reset_home(_, _) | :enqueue(_, _) => true
+    :add_home(_, _) | :set_window(_, _) | :reset_home(_, _) | :enqueue(_, _) => true
   }
 }
 
@@ -199,7 +201,7 @@ fn keeps_waiting(id: HomeId, call: Call) -> Bool {
   match call {
     :add_home(_, _) => false
     :reset_home(reset, _) => reset != id
-    :set_weight(_, _) | :enqueue(_, _) | :serve_next(_) => true
+    :set_weight(_, _) | :set_window(_, _) | :enqueue(_, _) | :serve_next(_) => true
   }
 }
 

@@ -108,6 +108,17 @@ pub fn Home.new(settings: Settings = Settings {}) -> Home {
 // Takes up the window that the home's receiver has announced. Frames that are now beyond it stay
 // queued, and wait for it to reach them. A burst that's in flight is left to finish.
 pub fn Home.set_window(edit self, window: WindowSize) {
+  spec before = old self
+
+  claim never allocates
+  claim terminates
+  claim @settings == Settings { ..before.settings, window }
+  claim if window == before.settings.window { identical(self, before) }
+
+  // It keeps its frames, its statistics and all that it has learned.
+  claim @missing() == before.missing() and @next_number() == before.next_number()
+  claim identical(self, Home { ..before, settings: @settings, window: @window })
+
   @settings.window = window
   @window.resize(window)
 }
@@ -118,7 +129,11 @@ pub fn Home.enqueue(edit self, size: FrameSize) -> Size? {
   claim never allocates
   claim terminates
   claim (result is none) == ((old self).room() == 0)
-  claim if result is some(number) { @size_of(number) == size }
+  claim (result is none) == ((old self).next_number() >= @missing().first + @settings.window)
+  claim if result is some(number) {
+    number == (old self).next_number() and @size_of(number) == size
+  }
+
   claim every number: Int {
     @missing().has(number) == ((old self).missing().has(number) or result == number)
   }
@@ -127,7 +142,14 @@ pub fn Home.enqueue(edit self, size: FrameSize) -> Size? {
 }
 
 // How many more frames can be queued now.
-pub fn Home.room(self) -> Int { @window.room() }
+pub fn Home.room(self) -> Int {
+  claim result == max(@missing().first + @settings.window - @next_number(), 0)
+
+  @window.room()
+}
+
+// The number that the next frame to be queued will get.
+pub spec fn Home.next_number(self) -> Int { @window.end }
 
 // The frames that are queued and aren't acknowledged, including any that are in flight.
 pub fn Home.missing(self) -> Frames { @window.missing() }
