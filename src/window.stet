@@ -131,27 +131,28 @@ pub fn Window.select(self, max_count: Int, max_bytes: Int) -> Selection {
 
   claim if @waiting != 0 and max_count > 0 and max_bytes >= 2304 + 40 { result.frames.has(@start) }
 
-  var left = @waiting, bytes = 0
+  sendable = @waiting & (u64.max_value() >> (max_frames - @size))
+  var left = sendable, bytes = 0
   for taken in 0..min(max_count, max_frames) {
-    invariant if taken == 0 { left == @waiting and bytes == 0 } else { not has_bit(left, 0) }
-    invariant (left & ~@waiting) == 0
-    invariant left == 0 or (@waiting & ~left).bit_width() <= left.trailing_zeros()
-    invariant bytes == @length_of(Frames { first: @start, bits: @waiting & ~left })
+    invariant if taken == 0 { left == sendable and bytes == 0 } else { not has_bit(left, 0) }
+    invariant (left & ~sendable) == 0
+    invariant left == 0 or (sendable & ~left).bit_width() <= left.trailing_zeros()
+    invariant bytes == @length_of(Frames { first: @start, bits: sendable & ~left })
 
-    if left == 0 or left.trailing_zeros() >= @size { break }
+    if left == 0 { break }
     longer = bytes + @sizes[(@start + left.trailing_zeros()) % max_frames] + framing_bytes
     if longer > max_bytes { break }
     proof one_more_frame(
       self,
-      @waiting & ~left,
-      @waiting & ~(left & (left - 1)),
+      sendable & ~left,
+      sendable & ~(left & (left - 1)),
       left.trailing_zeros(),
     )
     bytes = longer
     left &= left - 1
   }
 
-  Selection { frames: Frames { first: @start, bits: @waiting & ~left }, bytes }
+  Selection { frames: Frames { first: @start, bits: sendable & ~left }, bytes }
 }
 
 // Setting one more bit adds that frame's length.
