@@ -73,6 +73,35 @@ This prints `refused: the report isn't about the burst that's in flight`, and th
 | `probes()`, `probe_airtime_ns()` | What probing has cost |
 | `missing()`, `room()`, `is_acknowledged(number)` | The queue |
 
+## Changing a home's window
+When a home's radio announces a new window while it stays connected, call `driver.set_window(id, window)`, or `home.set_window(window)` if you have no Driver. The home keeps its frames and their numbers, its statistics, all that it has learned, and its share of the air.
+
+```stet
+import village/ratepicker { Card, Driver, Settings }
+import village/ratepicker/simulated { Link, SimulatedCard }
+
+fn main() {
+  var driver = Driver(), card = SimulatedCard(seed: 1)
+  school = driver.add_home(Settings { window: 32 })
+  card.connect(school, Link { snr_db: 19.0 }, window: 32)
+  for _ in 0..20 { _ = driver.enqueue(school, 1500) }
+
+  // All 20 frames stay queued, but only those within the new window are sent.
+  driver.set_window(school, 4)
+  card.set_window(school, 4)
+  Console.print("room for {driver.home(school).room()}")
+
+  with Card = edit card {
+    while driver.serve_next() is not none {}
+  }
+
+  Console.print("{card.received(school)} received, room for {driver.home(school).room()}")
+}
+```
+This prints `room for 0`, and then `20 received, room for 4`.
+
+Without a Driver, you may set the window while a burst is in flight. That burst was built for the old window and isn't called back, and its report is accepted as usual. So if the window has shrunk and the card hasn't sent the burst yet, call `cancel_burst` and start another.
+
 ## How it shares the air
 A Driver gives busy homes airtime in proportion to their weights, whatever their speeds, frame sizes, windows and time limits. A weight is a whole number from 1 to 16, and 1 by default.
 
@@ -135,24 +164,27 @@ These hold whatever the card reports. Airtime means the package's own formula: 3
 - In the counts of frames sent and arrived, a report blames each speed for the whole burst on each of its tries, and credits only the last try's speed, with the burst's frames that arrived. It leaves the statistics of every speed that it didn't try exactly as they were, and nothing but a report changes them.
 - Every retry chain ends with a try at the most robust speed.
 - Each probe's one try is charged in full before it's sent, and the charges never exceed the share of the airtime that the card has reported. Every other try is at the most robust speed, or at one that has been credited with a frame.
-- A burst has only missing frames, always including the oldest, and none is a whole window ahead of that one. There's a burst whenever a frame is missing and none is in flight.
+- A burst has only missing frames, always including the oldest, and none is a whole window ahead of that one, by the window that the home has when the burst is started. There's a burst whenever a frame is missing and none is in flight.
 - A burst gives each frame's length, at the size that it was queued with, and its own length is their sum. It keeps to the time limit even with every retry, and so does the airtime of any report that's accepted.
 - Just the frames in an accepted bitmap leave the queue, the caller is told of each, and they stay acknowledged. No frame leaves before it has been in a burst. `numbers()` gives each frame of a bitmap once, lowest first.
 - A report is accepted if it has a try at the first stage, and keeps to its burst's chain and frames. One that quotes another id never is. A refused report changes nothing.
 - Each burst's id is higher than any before it from the same Home or the same `BurstIds`. So among Homes that share one, a report on one burst is never accepted for another.
-- `enqueue`, `start_burst` and `finish_burst` never allocate, and always end.
+- `enqueue` refuses a frame just when it would be beyond the present window, counting from the oldest missing frame.
+- `set_window` gives the settings the new window, and keeps the other settings, the frames and their numbers, any burst in flight, the statistics and all that was learned. Setting the window that a home already has changes nothing.
+- `enqueue`, `set_window`, `start_burst` and `finish_burst` never allocate, and always end.
 
 **For the Driver:**
 - `serve_next` sends one burst if any home has a missing frame, and otherwise none. The burst keeps to the frames, window and time limit of the home that it's addressed to.
 - That home changes just as it would if you'd given it the card's report yourself, and no other home changes. The `Turn` names it, and just the frames that left its queue. A `CardFault` names it too, and then it keeps its frames and no speed is judged.
 - No two bursts have the same id, even to different homes or across a reset. So a report on an earlier burst is always a `CardFault`.
 - `enqueue` queues the frame at the size that you gave, unless the window is full.
-- `add_home` and `reset_home` give a new home with all of your settings. A reset hands back the missing frames. Nothing else drops a frame, takes back an acknowledgment or changes a home's settings.
+- `add_home` and `reset_home` give a new home with all of your settings. A reset hands back the missing frames. Nothing else drops a frame or takes back an acknowledgment, and nothing else but `set_window` changes a home's settings.
+- `set_window` changes that home just as it would if you'd set it yourself. It changes no other home, and no weight, balance or place in the order of turns.
 - A home has the weight that you last gave it. `set_weight` changes no home's queue or statistics. Only a turn changes what a home has saved up or owes, so a reset or a new weight doesn't.
-- Two homes that are busy at every turn, aren't silent and keep their weights get airtime in proportion to them, within the allowance above. That's from any state, for any number of turns, whatever else you call (proofs/sharing.stet).
+- Two homes that are busy at every turn, aren't silent and keep their weights get airtime in proportion to them, within the allowance above. That's from any state, for any number of turns, whatever else you call, including `set_window` (proofs/sharing.stet).
 - Every home with a missing frame is in line. If you keep asking for turns, it gets one, unless you reset it or add homes without end. No limit on the wait is proved.
 - One call of `serve_next` takes at most 926 steps for each busy home. Over a Driver's life, there's at most one step for each millisecond that each burst counts for, rounded up, and none for any other call.
-- `serve_next` ends and never allocates, apart from what your card does. That's proved with a card that only returns a report, which may be any report (proved.stet). `enqueue`, `set_weight` and `reset_home` never allocate.
+- `serve_next` ends and never allocates, apart from what your card does. That's proved with a card that only returns a report, which may be any report (proved.stet). `enqueue`, `set_weight`, `set_window` and `reset_home` never allocate.
 
 **Where the proofs stop:**
 - They believe the card. A bitmap that wrongly names a frame that was sent will lose it, and a card that makes more tries than it reports can overrun the time limit.
@@ -165,14 +197,15 @@ These hold whatever the card reports. Airtime means the package's own formula: 3
 - The choice of speeds. The chain is compared with sorting the speeds, and the moving averages with ones in floating point, which covers the bytes that a speed is credited and blamed for. It hasn't been run on real hardware.
 - How much it delivers. On the simulated card, with the default settings and a full queue of 1,500-byte frames, that's over 70% of what the best single speed would with no overhead, on steady links and within two seconds of a change in the weather. Shorter bursts get less, since each try costs 300 us: as little as 68% at the shortest time limit, 37% with one frame queued at a time, and 33% with a full queue of 60-byte frames.
 - With mixed sizes, that it delivers at least 3.8, 8.3 and 24.5 Mbit/s for the mix in the table above. For any two sizes at 4 to 9 dB, where each is at least one frame in 30, that it gets over 80% of what it would with probing off. The figures for where it falls short were measured once.
-- That the simulated card loses each frame by its own length.
-- That a bitmap is accepted when it also acknowledges frames of earlier bursts.
+- That the simulated card loses each frame by its own length, and that a receiver keeps its link and its frames when its window is set.
+- That a new window is put to use. At 28 dB, a home whose window goes from 1 to 64 delivers at least 45 Mbit/s in the next second.
+- That a bitmap is accepted when it also acknowledges frames of earlier bursts, even those that a smaller window has left outside.
 - That probes do get sent and at which speeds, and that a burst is as long as it could be.
 - The counts of delivered and resent frames and of probes, and the reason that's given for a refused report.
 - The Driver's exact order of turns: that light homes go first, that a home is silent from its fourth unanswered burst, the silent homes' tenth, and that nobody owes for air that nobody else wanted. It's compared with a plain list of Homes, with a card that answers, is silent or misreports.
 - The shares and delays on the simulated card (tests/sharing.tests). Behind 30 busy homes at 10 dB, 95% of a call's frames arrive within 12 ms.
 
 ## What's checked at run time
-Indexes and arithmetic that aren't proved safe are checked as they run, and panic if they fail. One such is a `HomeId` that's beyond a Driver's homes, and another is a weight outside 1 to 16. An id from another Driver isn't noticed if it's in range.
+Indexes and arithmetic that aren't proved safe are checked as they run, and panic if they fail. One such is a `HomeId` that's beyond a Driver's homes, and others are a weight outside 1 to 16 and a window outside 1 to 64. An id from another Driver isn't noticed if it's in range.
 
 The simulated card checks on every burst that no acknowledged frame is resent, the window is kept and the chain ends at the most robust speed.

@@ -33,7 +33,9 @@ refused() {
 prints 1 "5000 frames delivered, now at 39000 kbit/s"
 prints 2 "refused: the report isn't about the burst that's in flight
 the clinic got frames [0]"
-prints 3 "clinic 4, house 2"
+prints 3 "room for 0
+20 received, room for 4"
+prints 4 "clinic 4, house 2"
 
 # No burst starts without the card's numbering, with a throwaway one, or with a copy of it.
 refused 's/start_burst(edit ids)/start_burst()/' arg-count
