@@ -74,7 +74,7 @@ This prints `refused: the report isn't about the burst that's in flight`, and th
 | `missing()`, `room()`, `is_acknowledged(number)` | The queue |
 
 ## Changing a home's window
-When a home's radio announces a new window while it stays connected, call `driver.set_window(id, window)`, or `home.set_window(window)` if you have no Driver. The home keeps its frames and their numbers, its statistics, all that it has learned, and its share of the air.
+When a home's radio announces a new window while it stays connected, call `driver.set_window(id, window)`, or `home.set_window(window)` if you have no Driver. The home keeps its frames and their numbers, its statistics, all that it has learned, and its share of the air, unless it goes silent (see "Where the proofs stop").
 
 ```stet
 import village/ratepicker { Card, Driver, Settings }
@@ -160,14 +160,14 @@ If each call has a deadline, allow for that, or schedule `Home`s yourself. A bur
 ## What's proved
 These hold whatever the card reports. Airtime means the package's own formula: 300 us a try, plus the bytes at the speed, with 40 bytes of framing for each frame.
 
-**For each `Home`, alone or in a Driver:**
-- In the counts of frames sent and arrived, a report blames each speed for the whole burst on each of its tries, and credits only the last try's speed, with the burst's frames that arrived. It leaves the statistics of every speed that it didn't try exactly as they were, and nothing but a report changes them.
+**For each `Home`, alone or in a Driver, until it's reset:**
+- A speed's statistics change only when the card reports a try at that speed. Each try counts all of the burst's frames as sent, and those that arrived are credited to the last try's speed. The amounts in the moving averages are only tested.
 - Every retry chain ends with a try at the most robust speed.
-- Each probe's one try is charged in full before it's sent, and the charges never exceed the share of the airtime that the card has reported. Every other try is at the most robust speed, or at one that has been credited with a frame.
-- A burst has only missing frames, always including the oldest, and none is a whole window ahead of that one, by the window that the home has when the burst is started. There's a burst whenever a frame is missing and none is in flight.
-- A burst gives each frame's length, at the size that it was queued with, and its own length is their sum. It keeps to the time limit even with every retry, and so does the airtime of any report that's accepted.
-- Just the frames in an accepted bitmap leave the queue, the caller is told of each, and they stay acknowledged. No frame leaves before it has been in a burst. `numbers()` gives each frame of a bitmap once, lowest first.
-- A report is accepted if it has a try at the first stage, and keeps to its burst's chain and frames. One that quotes another id never is. A refused report changes nothing.
+- Probing never takes more than its share of all the airtime that the card has reported for the home. What counts is each probe's first try, which is paid for in advance. Every other try is at the most robust speed, or at one that has been credited with a frame.
+- You can start a burst whenever a frame is missing and no burst is in flight. It has the oldest missing frame, and only missing frames that are within the window when it's started.
+- A burst keeps to the time limit even with every retry, and so does the airtime of any report that's accepted. Its length is the sum of its frames' lengths, at the sizes that you queued.
+- A frame leaves the queue just when an accepted report acknowledges it, and never before it has been in a burst. You're told of it then, and it's never put in a burst again. `numbers()` gives each frame of a bitmap once, lowest first.
+- A report is accepted if it has a try at the first stage, and keeps to its burst's chain and frames. One that quotes another burst's id never is. `finish_burst` changes nothing when it refuses a report.
 - Each burst's id is higher than any before it from the same Home or the same `BurstIds`. So among Homes that share one, a report on one burst is never accepted for another.
 - `enqueue` refuses a frame just when it would be beyond the present window, counting from the oldest missing frame.
 - `set_window` gives the settings the new window, and keeps the other settings, the frames and their numbers, any burst in flight, the statistics and all that was learned. Setting the window that a home already has changes nothing.
@@ -175,20 +175,23 @@ These hold whatever the card reports. Airtime means the package's own formula: 3
 
 **For the Driver:**
 - `serve_next` sends one burst if any home has a missing frame, and otherwise none. The burst keeps to the frames, window and time limit of the home that it's addressed to.
-- That home changes just as it would if you'd given it the card's report yourself, and no other home changes. The `Turn` names it, and just the frames that left its queue. A `CardFault` names it too, and then it keeps its frames and no speed is judged.
+- That home takes the card's report just as a `Home` of your own would, and no other home changes. The `Turn` names the home, and just the frames that left its queue.
+- If the report is refused, the burst is canceled and a `CardFault` names the home. It keeps its frames, and no speed is judged.
 - No two bursts have the same id, even to different homes or across a reset. So a report on an earlier burst is always a `CardFault`.
 - `enqueue` queues the frame at the size that you gave, unless the window is full.
 - `add_home` and `reset_home` give a new home with all of your settings. A reset hands back the missing frames. Nothing else drops a frame or takes back an acknowledgment, and nothing else but `set_window` changes a home's settings.
 - `set_window` changes that home just as it would if you'd set it yourself. It changes no other home, and no weight, balance or place in the order of turns.
 - A home has the weight that you last gave it. `set_weight` changes no home's queue or statistics. Only a turn changes what a home has saved up or owes, so a reset or a new weight doesn't.
 - Two homes that are busy at every turn, aren't silent and keep their weights get airtime in proportion to them, within the allowance above. That's from any state, for any number of turns, whatever else you call, including `set_window` (proofs/sharing.stet).
-- Every home with a missing frame is in line. If you keep asking for turns, it gets one, unless you reset it or add homes without end. No limit on the wait is proved.
-- One call of `serve_next` takes at most 926 steps for each busy home. Over a Driver's life, there's at most one step for each millisecond that each burst counts for, rounded up, and none for any other call.
+- If you keep asking for turns, every home with a missing frame gets one, unless you reset it or add homes without end. No limit on the wait is proved.
+- One call of `serve_next` takes at most 926 steps for each busy home, where a step passes over one home. Over a Driver's life, each burst adds at most one step for each millisecond that it counts for, rounded up, and nothing else adds any.
 - `serve_next` ends and never allocates, apart from what your card does. That's proved with a card that only returns a report, which may be any report (proved.stet). `enqueue`, `set_weight`, `set_window` and `reset_home` never allocate.
 
 **Where the proofs stop:**
 - They believe the card. A bitmap that wrongly names a frame that was sent will lose it, and a card that makes more tries than it reports can overrun the time limit.
-- They take for granted that a card has one numbering: either one Driver or one `BurstIds`. Nothing stops you from making a second for the same card, and its ids would repeat the first's.
+- They take for granted that a card has one numbering: either one Driver or one `BurstIds`. Nothing stops you from making a second, or from copying a Driver. Its ids would repeat the first's, so a late report could free a frame that never arrived.
+- They keep a burst within the window only when it's started. Without a Driver, a burst in flight may carry frames beyond a window that you've since made smaller.
+- They say nothing of a home's share while it's silent. On a very weak link, a small window makes a home silent more often, and so can cost it much of its air. At 2 dB, beside one busy home and ten silent ones, setting the window from 64 to 1 took a home from 42% of the air to 17%.
 - They take for granted that your card doesn't itself call a Home or the Card port.
 - They count steps, and not time. That a step and the rest of a turn each take bounded time is only measured.
 - They're about calls that return, and don't rule out a panic. See the last section.
