@@ -1,14 +1,14 @@
 # Notes
 
 ## Open questions
-- What should become of a burst that's in flight when its home's window shrinks? A Home can't call it back from the card, so the card's remaining tries may carry frames beyond the new window. For now it stays in flight and its report is accepted, since to drop that would resend frames that the home has acknowledged. This can't happen in a Driver.
+None.
 
 ## Rules that must always hold
 1. A speed is credited or blamed only if the card really tried it, whatever the sizes of the frames.
 2. Every retry chain ends with a try at the most robust speed.
 3. Probing never takes more than its share of a home's airtime.
-4. A frame that a home has acknowledged is never sent again.
-5. No frame is sent beyond the receiver's window.
+4. A frame that a home has acknowledged is never sent again. It counts as acknowledged only once a report that names it is accepted.
+5. No frame is sent beyond the receiver's window. That goes by the window that the home has when the burst starts.
 6. A burst never holds the air for longer than the time limit, even if it needs every retry.
 7. No frame is lost: it stays queued until the home acknowledges it, or the caller resets the home. It's never given up on.
 8. The caller is told of just the frames that left a queue, and whose they were, since it frees their payloads.
@@ -18,15 +18,16 @@
 12. No home with a frame waits for ever, whatever the others do.
 13. No air is wasted: a turn sends one burst whenever any home has a frame.
 14. Setting a window costs a home none of its statistics or learning, and changes no other home.
-15. Setting a window, however often, doesn't change a busy home's share of the air.
+15. Setting a window, however often, doesn't change the share of the air of a busy home that isn't silent.
 
 ## Other rules
-- A card has one Driver for its whole life, or else one `BurstIds` for all of its Homes. Home ids, burst ids and reports mean nothing to another Driver.
+- A card has one Driver for its whole life, or else one `BurstIds` for all of its Homes. Home ids, burst ids and reports mean nothing to another Driver, and it's the caller's job to keep two Drivers' homes apart.
 - A `Card` only polls. A card that has to wait is driven through Homes.
 - The speeds are the eight of single-stream 802.11n, from 6.5 to 65 Mbit/s, and the slowest is the most robust.
 - A frame's payload is 1 to 2,304 bytes. Frames are numbered from 0 for each home, and numbers never wrap.
 - `enqueue` refuses a frame beyond the home's window, counting from the oldest missing frame.
 - A home's window can be set at any time, from 1 to 64, and applies from that moment. The home keeps its other settings, its frames and their numbers. In a Driver it keeps its weight, its balance and its place in the order of turns, and stays silent if it was.
+- A burst that's in flight when its window shrinks stays in flight, and its report is accepted.
 - Frames that a smaller window leaves outside stay queued, and aren't sent until it reaches them. Meanwhile `room()` is 0, and a bitmap may still acknowledge those that were sent before.
 - A new home starts at the slowest speed, and gets faster only by probing.
 - A speed is judged by its bit rate times its success, which is a moving average of the share of bytes on the air that arrived. So a frame counts by its length, with its framing. The speed's `sent` and `arrived` count frames.
@@ -37,6 +38,7 @@
 - An unanswered try blames its speed for every frame in the burst. The last try is credited with those of the burst's frames that are in the bitmap, since the card can't say which try carried them.
 - A speed's past counts for at most 64 frames of its mean length in its average, and for half as many after each 100 ms of the home's airtime in which it wasn't tried. Nothing ages while a home is idle.
 - A bitmap may acknowledge frames of earlier bursts. A report is refused if it's about another burst, has more attempts than the chain allowed, or acknowledges a frame that wasn't sent. The Driver then cancels the burst, keeps its frames and fails with `CardFault`.
+- A late report, on a burst that was canceled, is refused. So the frames that it names are sent again, even though they arrived.
 - After an unanswered burst, a home gets one frame a burst and no probes until it answers.
 - Resetting a home drops its queue, which is handed back, along with its statistics and all that was learned. Its receiver has to start again too. It keeps its weight and its balance.
 - The simulated card loses each frame by its own length on the air, with the chance that `Link.chance` gives.
