@@ -73,22 +73,40 @@ This prints `refused: the report isn't about the burst that's in flight`, and th
 | `probes()`, `probe_airtime_ns()` | What probing has cost |
 | `missing()`, `room()`, `is_acknowledged(number)` | The queue |
 
-## Changing a home's window
-When a home's radio announces a new window while it stays connected, call `driver.set_window(id, window)`, or `home.set_window(window)` if you have no Driver. The home keeps its frames and their numbers, its statistics, all that it has learned, and its share of the air, unless it goes silent (see "Where the proofs stop").
+## Taking a home's window
+A home's radio announces its window when it joins or rejoins, and may announce a new one while it stays connected.
 
 ```stet
-import village/ratepicker { Card, Driver, Settings }
+import village/ratepicker { Card, Driver, Frames, HomeId, Settings, WindowSize }
 import village/ratepicker/simulated { Link, SimulatedCard }
+
+fn join(edit driver: Driver, announced: Int) -> HomeId? {
+  driver.add_home(Settings { window: announced })
+}
+
+// The home starts afresh. This returns the frames that it drops.
+fn rejoin(edit driver: Driver, id: HomeId, announced: Int) -> Frames? {
+  driver.reset_home(id, Settings { ..driver.home(id).settings, window: announced })
+}
+
+fn change_window(edit driver: Driver, id: HomeId, announced: Int) -> WindowSize? {
+  driver.set_window(id, announced)
+  announced
+}
 
 fn main() {
   var driver = Driver(), card = SimulatedCard(seed: 1)
-  school = driver.add_home(Settings { window: 32 })
-  card.connect(school, Link { snr_db: 19.0 }, window: 32)
+  school = join(edit driver, 32) else return Console.print("the school can't join")
+  card.connect(school, Link { snr_db: 19.0 }, driver.home(school).settings.window)
   for _ in 0..20 { _ = driver.enqueue(school, 1500) }
 
   // All 20 frames stay queued, but only those within the new window are sent.
-  driver.set_window(school, 4)
-  card.set_window(school, 4)
+  if change_window(edit driver, school, 4) is some(window) {
+    card.set_window(school, window)
+  } else {
+    Console.print("the school keeps its old window")
+  }
+
   Console.print("room for {driver.home(school).room()}")
 
   with Card = edit card {
@@ -100,7 +118,9 @@ fn main() {
 ```
 This prints `room for 0`, and then `20 received, room for 4`.
 
-Without a Driver, you may set the window while a burst is in flight. That burst was built for the old window and isn't called back, and its report is accepted as usual. So if the window has shrunk and the card hasn't sent the burst yet, call `cancel_burst` and start another.
+With `set_window`, a home keeps its frames and their numbers, its statistics, all that it has learned, and its share of the air, unless it goes silent (see "Where the proofs stop").
+
+Without a Driver, call `Home(settings)` and `home.set_window(window)`. You may set the window while a burst is in flight. That burst was built for the old window and isn't called back, and its report is accepted as usual. So if the window has shrunk and the card hasn't sent the burst yet, call `cancel_burst` and start another.
 
 ## How it shares the air
 A Driver gives busy homes airtime in proportion to their weights, whatever their speeds, frame sizes, windows and time limits. A weight is a whole number from 1 to 16, and 1 by default.

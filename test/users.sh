@@ -42,3 +42,8 @@ refused 's/start_burst(edit ids)/start_burst()/' arg-count
 refused 's/start_burst(edit ids)/start_burst(0)/' missing-edit
 refused 's/start_burst(edit ids)/start_burst(edit BurstIds())/' not-a-place
 refused 's/school = Home()/twin = ids, &/; /second =/s/edit ids/edit twin/' use-after-move
+
+# The third example's ways of taking an announcement are safe with numbers that come at run time.
+example 3 >main.stet
+cp "$package/test/announcements.tests.in" main.tests
+stet test main.tests

@@ -1,0 +1,27 @@
+// Tests of README.md's own join, rejoin and change_window. users.sh puts this beside that example.
+
+test "a home that stays connected can announce any window" {
+  var driver = Driver()
+  id = driver.add_home(Settings { window: 8 })
+  for _ in 0..8 { _ = driver.enqueue(id, 1500) }
+  for announced in [0, -1] {
+    expect change_window(edit driver, id, announced) is none
+    expect driver.home(id).settings.window == 8
+  }
+
+  expect change_window(edit driver, id, 250) == 64
+  home = driver.home(id)
+  expect home.settings.window == 64 and home.room() == 56
+  expect home.missing().numbers().list() == [0, 1, 2, 3, 4, 5, 6, 7]
+  for (announced, window) in [(1, 1), (65, 64), (64, 64)] {
+    expect change_window(edit driver, id, announced) == window
+    expect driver.home(id).settings.window == window
+  }
+}
+
+test "a home that joins with 256 has a window of 64, and one that joins with 0 isn't added" {
+  var driver = Driver()
+  expect join(edit driver, 256) is some(id) and driver.home(id).settings.window == 64
+  expect join(edit driver, 0) is none
+  expect Int(driver.add_home()) == 1
+}
