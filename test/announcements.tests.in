@@ -25,3 +25,46 @@ test "a home that joins with 256 has a window of 64, and one that joins with 0 i
   expect join(edit driver, 0) is none
   expect Int(driver.add_home()) == 1
 }
+
+type Way = joins | rejoins | stays
+
+test "any number is refused and changes nothing, or gives the largest window that it allows" (
+  announcements: List<(Way, Int)>,
+) {
+  var driver = Driver(), card = SimulatedCard(seed: 1), homes = 1
+  var id = driver.add_home()
+  link = Link { snr_db: 12.0 }
+  card.connect(id, link)
+  for (way, announced) in announcements {
+    while driver.enqueue(id, 1500) is not none {}
+    before = copy driver.home(id)
+    is_taken = match way {
+      :joins => if join(edit driver, announced) is some(added) {
+        id = added
+        homes += 1
+        true
+      } else {
+        false
+      }
+      :rejoins => rejoin(edit driver, id, announced) == before.missing()
+      :stays => change_window(edit driver, id, announced) is not none
+    }
+
+    expect is_taken == (announced >= 1)
+    home = driver.home(id)
+    window = home.settings.window
+    if not is_taken {
+      expect home.settings == before.settings and home.totals == before.totals
+      expect home.missing() == before.missing()
+    } else {
+      expect window == if announced > 64 { 64 } else { announced }
+      if way is :stays { card.set_window(id, window) } else { card.connect(id, link, window) }
+    }
+
+    // The home can still be served, and the card checks that its receiver's window is kept.
+    _ = driver.enqueue(id, 1500)
+    with Card = edit card { expect driver.serve_next() is not none }
+  }
+
+  expect Int(driver.add_home()) == homes
+}

@@ -18,6 +18,10 @@ prints() {
   example "$1" >main.stet
   stet run main.stet >printed
   printf '%s\n' "$2" | diff - printed
+
+  # Callers copy the examples, so none may leave a window to be checked by a guard, which panics.
+  stet check -v main.stet >said 2>&1
+  if grep WindowSize said; then exit 1; fi
 }
 
 # refused EDIT ERROR: the example of two Homes doesn't compile after this edit.
