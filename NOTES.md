@@ -19,6 +19,7 @@ None.
 13. No air is wasted: a turn sends one burst whenever any home has a frame.
 14. Setting a window costs a home none of its statistics or learning, and changes no other home.
 15. Setting a window, however often, doesn't change the share of the air of a busy home that isn't silent.
+16. No window that a home announces stops the program, when it's taken as README.md shows.
 
 ## Other rules
 - A card has one Driver for its whole life, or else one `BurstIds` for all of its Homes. Home ids, burst ids and reports mean nothing to another Driver, and it's the caller's job to keep two Drivers' homes apart.

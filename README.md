@@ -62,7 +62,7 @@ This prints `refused: the report isn't about the burst that's in flight`, and th
 
 | Setting | Default | Meaning |
 |-|-|-|
-| `window` | 64 | The receiver's window, from 1 to 64 frames |
+| `window` | 64 | The receiver's window, from 1 to 64 frames. Get it from `announced_window` (see below) |
 | `time_limit_us` | 50,000 | The longest that a burst may hold the air with all its retries. At least 16,000 |
 | `probe_percent` | 5 | The share of the home's airtime for probes. At 0, it stays at the slowest speed |
 
@@ -74,24 +74,27 @@ This prints `refused: the report isn't about the burst that's in flight`, and th
 | `missing()`, `room()`, `is_acknowledged(number)` | The queue |
 
 ## Taking a home's window
-A home's radio announces its window when it joins or rejoins, and may announce a new one while it stays connected.
+A home's radio announces its window when it joins or rejoins, and may announce a new one while it stays connected. **Pass every announcement through `announced_window`,** which is safe with any whole number. One above 64 counts as 64. One below 1 is refused, and you get none. So each of these three functions then returns none, and changes nothing.
 
 ```stet
-import village/ratepicker { Card, Driver, Frames, HomeId, Settings, WindowSize }
+import village/ratepicker { Card, Driver, Frames, HomeId, Settings, WindowSize, announced_window }
 import village/ratepicker/simulated { Link, SimulatedCard }
 
 fn join(edit driver: Driver, announced: Int) -> HomeId? {
-  driver.add_home(Settings { window: announced })
+  window = try announced_window(announced)
+  driver.add_home(Settings { window })
 }
 
 // The home starts afresh. This returns the frames that it drops.
 fn rejoin(edit driver: Driver, id: HomeId, announced: Int) -> Frames? {
-  driver.reset_home(id, Settings { ..driver.home(id).settings, window: announced })
+  window = try announced_window(announced)
+  driver.reset_home(id, Settings { ..driver.home(id).settings, window })
 }
 
 fn change_window(edit driver: Driver, id: HomeId, announced: Int) -> WindowSize? {
-  driver.set_window(id, announced)
-  announced
+  window = try announced_window(announced)
+  driver.set_window(id, window)
+  window
 }
 
 fn main() {
@@ -180,6 +183,8 @@ If each call has a deadline, allow for that, or schedule `Home`s yourself. A bur
 ## What's proved
 These hold whatever the card reports. Airtime means the package's own formula: 300 us a try, plus the bytes at the speed, with 40 bytes of framing for each frame.
 
+**`announced_window`** never panics. It refuses just the numbers below 1, and otherwise gives the largest window, up to 64, that's no more than the number.
+
 **For each `Home`, alone or in a Driver, until it's reset:**
 - A speed's statistics change only when the card reports a try at that speed. Each try counts all of the burst's frames as sent, and those that arrived are credited to the last try's speed. The amounts in the moving averages are only tested.
 - Every retry chain ends with a try at the most robust speed.
@@ -214,13 +219,14 @@ These hold whatever the card reports. Airtime means the package's own formula: 3
 - They say nothing of a home's share while it's silent. On a very weak link, a small window makes a home silent more often, and so can cost it much of its air. At 2 dB, beside one busy home and ten silent ones, setting the window from 64 to 1 took a home from 42% of the air to 17%.
 - They take for granted that your card doesn't itself call a Home or the Card port.
 - They count steps, and not time. That a step and the rest of a turn each take bounded time is only measured.
-- They're about calls that return, and don't rule out a panic. See the last section.
+- They're about calls that return, and only rule out a panic in `announced_window`. See the last section.
 
 ## What's only tested
 - The choice of speeds. The chain is compared with sorting the speeds, and the moving averages with ones in floating point, which covers the bytes that a speed is credited and blamed for. It hasn't been run on real hardware.
 - How much it delivers. On the simulated card, with the default settings and a full queue of 1,500-byte frames, that's over 70% of what the best single speed would with no overhead, on steady links and within two seconds of a change in the weather. Shorter bursts get less, since each try costs 300 us: as little as 68% at the shortest time limit, 37% with one frame queued at a time, and 33% with a full queue of 60-byte frames.
 - With mixed sizes, that it delivers at least 3.8, 8.3 and 24.5 Mbit/s for the mix in the table above. For any two sizes at 4 to 9 dB, where each is at least one frame in 30, that it gets over 80% of what it would with probing off. The figures for where it falls short were measured once.
 - That the simulated card loses each frame by its own length, and that a receiver keeps its link and its frames when its window is set.
+- That the example's three ways of taking an announcement work with any number (test/users.sh).
 - That a new window is put to use. At 28 dB, a home whose window goes from 1 to 64 delivers at least 45 Mbit/s in the next second.
 - That a bitmap is accepted when it also acknowledges frames of earlier bursts, even those that a smaller window has left outside.
 - That probes do get sent and at which speeds, and that a burst is as long as it could be.
@@ -229,6 +235,6 @@ These hold whatever the card reports. Airtime means the package's own formula: 3
 - The shares and delays on the simulated card (tests/sharing.tests). Behind 30 busy homes at 10 dB, 95% of a call's frames arrive within 12 ms.
 
 ## What's checked at run time
-Indexes and arithmetic that aren't proved safe are checked as they run, and panic if they fail. One such is a `HomeId` that's beyond a Driver's homes, and others are a weight outside 1 to 16 and a window outside 1 to 64. An id from another Driver isn't noticed if it's in range.
+Indexes and arithmetic that aren't proved safe are checked as they run, and panic if they fail. One such is a `HomeId` that's beyond a Driver's homes, and others are a weight outside 1 to 16 and a window outside 1 to 64, which `announced_window` never gives. An id from another Driver isn't noticed if it's in range.
 
 The simulated card checks on every burst that no acknowledged frame is resent, the window is kept and the chain ends at the most robust speed.

@@ -48,6 +48,20 @@ pub type Weight = account.Weight
 
 pub type HomeId = index of Driver.slots
 
+// The window to use for any number that a home's radio announces, or none if it's refused. A
+// receiver that announces more than 64 can hold 64, which is all that a bitmap has room for.
+pub fn announced_window(announced: Int) -> WindowSize? {
+  claim never panics
+  claim (result is none) == (announced < 1)
+
+  // It's the largest window that the receiver can hold.
+  claim every size: WindowSize {
+    (result is some(taken) and size <= taken) == (size <= announced)
+  }
+
+  WindowSize.of(min(announced, rates.max_frames))
+}
+
 pub port Card {
   // Sends a burst, works through its chain until the home answers, and says what happened.
   transmit(home: HomeId, burst: Burst) -> Report
@@ -190,8 +204,8 @@ pub fn Driver.set_weight(edit self, id: HomeId, weight: Weight) {
   @scheduler.set_weight(Int(id), weight)
 }
 
-// Takes up the window that a home's receiver has announced. The home keeps its frames, its
-// statistics and its place in the order of turns. Frames beyond the new window wait for it.
+// Takes up a new window, from announced_window. The home keeps its frames, its statistics and its
+// place in the order of turns. Frames beyond the new window wait for it.
 pub fn Driver.set_window(edit self, id: HomeId, window: WindowSize) {
   claim never allocates
   claim identical(@home(id), with_window((old self).home(id), window))

@@ -123,6 +123,18 @@ test "a reset takes up each of the new settings, and forgets the rest" {
   expect driver.home(id) == Home(settings)
 }
 
+test announced_window {
+  Int.min_value() => none
+  -1              => none
+  0               => none
+  1               => 1
+  63              => 63
+  64              => 64
+  65              => 64
+  256             => 64
+  Int.max_value() => 64
+}
+
 test "a larger window makes room, and the home keeps its frames, weight and other settings" {
   var driver = Driver()
   id = driver.add_home(Settings { window: 8, time_limit_us: 20_000, probe_percent: 10 }, weight: 3)

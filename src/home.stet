@@ -11,7 +11,7 @@ import ./window { Frames, Window, WindowSize }
 pub type TimeLimit = u32 where it >= 16_000
 
 pub data Settings {
-  window: WindowSize = 64,            // As the home's receiver announced it.
+  window: WindowSize = 64,            // The receiver's, from announced_window.
   time_limit_us: TimeLimit = 50_000,  // For one burst, including all of its retries.
   probe_percent: Percent = 5,         // The share of this home's airtime that probes may take.
 }
@@ -105,8 +105,8 @@ pub fn Home.new(settings: Settings = Settings {}) -> Home {
   Home { settings, window: Window(settings.window), prober: Prober(settings.probe_percent) }
 }
 
-// Takes up the window that the home's receiver has announced. Frames that are now beyond it stay
-// queued, and wait for it to reach them. A burst that's in flight is left to finish.
+// Takes up a new window, from announced_window. Frames that are now beyond it stay queued, and wait
+// for it to reach them. A burst that's in flight is left to finish.
 pub fn Home.set_window(edit self, window: WindowSize) {
   spec before = old self
 
