@@ -24,11 +24,11 @@ prints() {
   if grep WindowSize said; then exit 1; fi
 }
 
-# refused EDIT ERROR: the example of two Homes doesn't compile after this edit.
+# refused N EDIT ERROR: the Nth program doesn't compile after this edit.
 refused() {
-  example 2 | sed "$1" >main.stet
-  if stet check main.stet >said 2>&1 || ! grep -q "error: $2" said; then
-    echo "expected the error $2 after $1"
+  example "$1" | sed "$2" >main.stet
+  if stet check main.stet >said 2>&1 || ! grep -q "error: $3" said; then
+    echo "expected the error $3 after $2"
     cat said
     exit 1
   fi
@@ -42,10 +42,31 @@ prints 3 "room for 0
 prints 4 "clinic 4, house 2"
 
 # No burst starts without the card's numbering, with a throwaway one, or with a copy of it.
-refused 's/start_burst(edit ids)/start_burst()/' arg-count
-refused 's/start_burst(edit ids)/start_burst(0)/' missing-edit
-refused 's/start_burst(edit ids)/start_burst(edit BurstIds())/' not-a-place
-refused 's/school = Home()/twin = ids, &/; /second =/s/edit ids/edit twin/' use-after-move
+refused 2 's/start_burst(edit ids)/start_burst()/' arg-count
+refused 2 's/start_burst(edit ids)/start_burst(0)/' missing-edit
+refused 2 's/start_burst(edit ids)/start_burst(edit BurstIds())/' not-a-place
+refused 2 's/school = Home()/twin = ids, &/; /second =/s/edit ids/edit twin/' use-after-move
+
+# A Driver can't be saved and gone back to, since it would give out the same ids again.
+refused 1 's/^  loop {/  saved = driver\n&/; s/^  home = /  driver = saved\n&/' use-after-move
+
+# One of its homes can still be copied, to keep its statistics.
+cat >main.stet <<'END'
+import village/ratepicker { Card, Driver }
+import village/ratepicker/simulated { Link, SimulatedCard }
+
+fn main() {
+  var driver = Driver(), card = SimulatedCard(seed: 1)
+  school = driver.add_home()
+  card.connect(school, Link { snr_db: 28.0 })
+  _ = driver.enqueue(school, 1500)
+  before = copy driver.home(school)
+  _ = with Card = edit card { driver.serve_next() }
+  after = driver.home(school)
+  Console.print("{before.totals == after.totals} {before.totals.bursts} {after.totals.bursts}")
+}
+END
+test "$(stet run main.stet)" = "false 0 1"
 
 # The third example's ways of taking an announcement are safe with numbers that come at run time.
 example 3 >main.stet
