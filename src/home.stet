@@ -28,10 +28,9 @@ pub data Totals {
 // card, since a report names its burst only by id. It's unique, as a copy would repeat its ids.
 pub unique type BurstIds { next: Size }
 
-pub fn BurstIds.new() -> BurstIds { ids_from(0) }
-
-// Carries on a numbering. Only a Driver needs this, so the package's users can't call it.
-pub fn ids_from(next: Size) -> BurstIds { BurstIds { next } }
+// A numbering can't be made from a number. So whatever starts bursts has to hold the numbering
+// itself, and then can't be copied either.
+pub fn BurstIds.new() -> BurstIds { BurstIds { next: 0 } }
 
 pub type Home {
   pub readonly settings: Settings,

@@ -6,7 +6,7 @@ fn Home.fill(edit self, size: FrameSize) {
 
 // The home has its card to itself, so the card's bursts so far are its own.
 fn Home.start_alone(edit self) -> Burst? {
-  var ids = ids_from(@totals.bursts)
+  var ids = BurstIds { next: @totals.bursts }
   @start_burst(edit ids)
 }
 
@@ -128,7 +128,7 @@ test "a burst that never went out judges no speed, and is offered again" {
 test "a burst's id is no lower than the card's next, and never one that the home has used" {
   var home = clear_sky()
   for (next, id) in [(0, 0), (7, 7), (7, 8), (0, 9), (11, 11)] {
-    var ids = ids_from(next)
+    var ids = BurstIds { next }
     expect home.start_burst(edit ids)?.id == id and ids.next == id + 1
     home.cancel_burst()
   }
