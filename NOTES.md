@@ -13,7 +13,7 @@ None.
 7. No frame is lost: it stays queued until the home acknowledges it, or the caller resets the home. It's never given up on.
 8. The caller is told of just the frames that left a queue, and whose they were, since it frees their payloads.
 9. The work for each burst is bounded on average, however many homes there are, within README.md's bound for one call. Only adding a home allocates.
-10. A report on one burst never frees a frame or judges a speed for another burst on that card, with a Driver or without one. So no burst starts without the card's one numbering of bursts.
+10. A report on one burst never frees a frame or judges a speed for another burst on that card, with a Driver or without one. So no burst starts without the card's one numbering of bursts, and neither that nor a Driver can be copied.
 11. Two homes that stay busy and aren't silent get airtime in proportion to their weights, within README.md's allowance, however long they run and whatever the card reports.
 12. No home with a frame waits for ever, whatever the others do.
 13. No air is wasted: a turn sends one burst whenever any home has a frame.

@@ -29,7 +29,7 @@ fn main() {
 ```
 This prints `5000 frames delivered, now at 39000 kbit/s`. For three homes in a storm, build the demo with `stet build demo/main.stet -o tmp/demo`, and run `tmp/demo`.
 
-A card has one Driver for its whole life. The driver holds only the sizes of frames. You keep the payloads, and a ring of 64 for each home, indexed by frame number, is always enough. For a real card, provide the `Card` port, whose one operation sends a `Burst` and returns a `Report` (src/burst.stet). `burst.frame_bytes(number)` is a frame's length on the air. The operation may poll the card, but the compiler won't let it sleep or wait for I/O.
+A card has one Driver for its whole life, and a program that copies a Driver doesn't build. To keep a home's statistics, copy `driver.home(id)`. The driver holds only the sizes of frames. You keep the payloads, and a ring of 64 for each home, indexed by frame number, is always enough. For a real card, provide the `Card` port, whose one operation sends a `Burst` and returns a `Report` (src/burst.stet). `burst.frame_bytes(number)` is a frame's length on the air. The operation may poll the card, but the compiler won't let it sleep or wait for I/O.
 
 If the card reports by interrupt or has to wait, or you have your own scheduler, leave out the Driver and keep a `Home` for each neighbor: call `enqueue`, `start_burst`, and then `finish_burst` or `cancel_burst`. A report names its burst only by id, so **make one `BurstIds` for the card**, and keep it for as long as the card, even when you replace a Home. No burst can start without one, and it can't be copied.
 
@@ -214,7 +214,7 @@ These hold whatever the card reports. Airtime means the package's own formula: 3
 
 **Where the proofs stop:**
 - They believe the card. A bitmap that wrongly names a frame that was sent will lose it, and a card that makes more tries than it reports can overrun the time limit.
-- They take for granted that a card has one numbering: either one Driver or one `BurstIds`. Nothing stops you from making a second, or from copying a Driver. Its ids would repeat the first's, so a late report could free a frame that never arrived.
+- They take for granted that a card has one numbering: either one Driver or one `BurstIds`. Neither can be copied, but nothing stops you from making a second. Its ids would repeat the first's, so a late report could free a frame that never arrived.
 - They keep a burst within the window only when it's started. Without a Driver, a burst in flight may carry frames beyond a window that you've since made smaller.
 - They say nothing of a home's share while it's silent. On a very weak link, a small window makes a home silent more often, and so can cost it much of its air. At 2 dB, beside one busy home and ten silent ones, setting the window from 64 to 1 took a home from 42% of the air to 17%.
 - They take for granted that your card doesn't itself call a Home or the Card port.

@@ -83,11 +83,10 @@ fn standing_of(home: Home) -> Standing {
 pub type Driver {
   slots: List<Slot> = [],
   scheduler: Scheduler = Scheduler(),
-  // The card's numbering of bursts. It's kept as a number so that a Driver can be copied.
-  next_burst_id: Size = 0,
+  ids: BurstIds = BurstIds(),  // The card's numbering of bursts, so a Driver can't be copied.
 }
   // Not even a reset lets an id be used again.
-  claim every pub method { @next_burst_id >= old @next_burst_id }
+  claim every pub method { @ids.next_id() >= (old @ids).next_id() }
 
   // No home is stranded: each that has a frame is in line, and is free to start a burst.
   claim @scheduler.homes() == @slots.size
@@ -268,12 +267,12 @@ pub fn Driver.serve_next(edit self) -> Turn? fails CardFault uses Card {
 
   // Each burst's id is higher than any before it, and a report that quotes another is refused.
   claim every Card.transmit(_, burst) returned report {
-    old @next_burst_id <= burst.id < @next_burst_id and (fails or report.burst_id == burst.id)
+    (old @ids).next_id() <= burst.id < @ids.next_id() and (fails or report.burst_id == burst.id)
   }
 
   // The home that's served hears the card's report, and no other changes.
   claim every Card.transmit(id, _) returned report {
-    identical(@home(id), after_turn((old self).home(id), old @next_burst_id, report))
+    identical(@home(id), homes.after_turn((old self).home(id), old @ids, report))
       and @changed_only(old self, id)
   }
 
@@ -345,9 +344,7 @@ pub fn Driver.serve_next(edit self) -> Turn? fails CardFault uses Card {
 
   id = HomeId.at(@slots, try @scheduler.start_turn())
   edit slot = @slots[id]
-  var ids = homes.ids_from(@next_burst_id)
-  burst = slot.home.start_burst(edit ids) else panic("a home that gets a turn has a frame")
-  @next_burst_id = burst.id + 1
+  burst = slot.home.start_burst(edit @ids) else panic("a home that gets a turn has a frame")
   report = Card.transmit(id, burst)
   worst_case_ns = burst.chain.worst_case_ns(burst.bytes)
   delivered = slot.home.finish_burst(report) catch reason {
@@ -394,14 +391,6 @@ spec fn may_go_on_air(burst: Burst, home: Home) -> Bool {
     and burst.bytes == home.length_of(burst.frames)
     and burst.chain.worst_case_ns(burst.bytes) <= Int(home.settings.time_limit_us) * 1000
     and burst.chain.stages[3].rate == :mcs0
-}
-
-// What one burst makes of a Home that's used directly. Only claims call this.
-fn after_turn(take home: Home, next_burst_id: Size, report: Report) -> Home {
-  var ids = homes.ids_from(next_burst_id)
-  _ = home.start_burst(edit ids)
-  _ = home.finish_burst(report) catch _ { home.cancel_burst() }
-  home
 }
 
 // What a new window makes of a Home that's used directly. Only claims call this.

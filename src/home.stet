@@ -32,6 +32,9 @@ pub unique type BurstIds { next: Size }
 // itself, and then can't be copied either.
 pub fn BurstIds.new() -> BurstIds { BurstIds { next: 0 } }
 
+// Every id that it has given is lower than this.
+pub spec fn BurstIds.next_id(self) -> Int { @next }
+
 pub type Home {
   pub readonly settings: Settings,
   pub readonly totals: Totals = Totals {},
@@ -401,6 +404,15 @@ pub fn Home.cancel_burst(edit self) {
   if @in_flight is none { return }
   @totals.bursts += 1
   @in_flight = none
+}
+
+// What one burst makes of a Home that's used directly. Only claims call this. They can't move a
+// numbering on, so it uses a stand-in, whose burst never leaves this function.
+pub fn after_turn(take home: Home, ids: BurstIds, report: Report) -> Home {
+  var stand_in = BurstIds { next: ids.next }
+  _ = home.start_burst(edit stand_in)
+  _ = home.finish_burst(report) catch _ { home.cancel_burst() }
+  home
 }
 
 pub fn was_tried(report: Report) -> Bool { report.attempts != [0; 4] }

@@ -48,7 +48,9 @@ refused 2 's/start_burst(edit ids)/start_burst(edit BurstIds())/' not-a-place
 refused 2 's/school = Home()/twin = ids, &/; /second =/s/edit ids/edit twin/' use-after-move
 
 # A Driver can't be saved and gone back to, since it would give out the same ids again.
-refused 1 's/^  loop {/  saved = driver\n&/; s/^  home = /  driver = saved\n&/' use-after-move
+refused 1 's/^  loop {/  saved = driver\n&/; s/^  home = /  driver = saved\n&/' borrow-conflict
+refused 1 's/^  loop {/  saved = [driver]\n&/' use-after-move
+refused 1 's/^  loop {/  saved = copy driver\n&/' unmet-trait
 
 # One of its homes can still be copied, to keep its statistics.
 cat >main.stet <<'END'
