@@ -309,6 +309,33 @@ test "homes that empty their queues at each turn leave the silent homes their te
   expect 9.5 <= village.measure().percent(dark) <= 10.5
 }
 
+test "after a rush of new homes, a silent one has two bursts in a row at most, and then its tenth" {
+  (homes, seconds) = each((100, 15), (1000, 30))
+  var village = Village(1)
+  dark = village.add_idle(-20.0)
+  _ = village.driver.enqueue(dark, 1500)
+  for _ in 0..6 { _ = village.serve() }
+  for _ in 0..homes {
+    _ = village.driver.enqueue(village.add_idle(28.0, Settings { window: 1 }), 1500)
+  }
+
+  end_ns = village.card.elapsed_ns + seconds * 1_000_000_000
+  var in_a_row = 0, most_in_a_row = 0, dark_ns = 0
+  while village.card.elapsed_ns < end_ns {
+    start_ns = village.card.elapsed_ns
+    served = village.serve().home
+    if served != dark { _ = village.driver.enqueue(served, 1500) }
+    in_a_row = if served == dark { in_a_row + 1 } else { 0 }
+    most_in_a_row = max(most_in_a_row, in_a_row)
+    if served == dark and start_ns >= end_ns - 10_000_000_000 {
+      dark_ns += village.card.elapsed_ns - start_ns
+    }
+  }
+
+  expect most_in_a_row <= 2
+  expect 900_000_000 <= dark_ns <= 1_100_000_000
+}
+
 test "a home keeps its statistics and its frame numbers when its window shrinks" {
   var village = Village(each(1..=3)), queued = 0
   id = village.add_idle(28.0)
