@@ -113,6 +113,10 @@ pub type Driver {
     }
   }
 
+  claim every pub method except [serve_next] {
+    @scheduler.silent_credit_ns == old @scheduler.silent_credit_ns
+  }
+
   // It takes an answer or a reset to empty a queue, so an idle home is never silent.
   claim every slot in @slots {
     slot.home.missing().bits != 0 or slot.home.totals.unanswered_run == 0
@@ -321,6 +325,13 @@ pub fn Driver.serve_next(edit self) -> Turn? fails CardFault uses Card {
     }
   }
 
+  // While another home is busy, the silent ones spend only what they've saved up.
+  claim every Card.transmit(id, burst) returned report {
+    if (old self).is_held_up_by(id) {
+      @has_spent_silent_credit(old self, counted_ns(burst, report, fails))
+    }
+  }
+
   // Every other home with a frame comes nearer to its turn.
   claim every Card.transmit(id, _) returned _ {
     every number, slot in old @slots {
@@ -362,6 +373,18 @@ pub fn Driver.serve_next(edit self) -> Turn? fails CardFault uses Card {
 spec fn counted_ns(burst: Burst, report: Report, was_refused: Bool) -> Int {
   is_believed = not was_refused and report.attempts != [0; 4]
   if is_believed { burst.airtime_ns(report) } else { burst.chain.worst_case_ns(burst.bytes) }
+}
+
+// This home is silent, and a burst to it would hold up a busy home that isn't.
+spec fn Driver.is_held_up_by(self, id: HomeId) -> Bool {
+  @slots.get(Int(id)) is some(served)
+    and standing_of(served.home) == :silent
+    and any slot in @slots { standing_of(slot.home) == :busy }
+}
+
+spec fn Driver.has_spent_silent_credit(self, before: Driver, spent_ns: Int) -> Bool {
+  before.scheduler.silent_credit_ns > 0
+    and @scheduler.silent_credit_ns == before.scheduler.silent_credit_ns - 9 * spent_ns
 }
 
 // Every home is as it was.

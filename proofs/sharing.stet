@@ -42,6 +42,14 @@ fn make_call(edit driver: Driver, call: Call) -> Sent? {
     }
   }
 
+  claim if result is some(sent) {
+    if (old driver).is_held_up_by(sent.home) {
+      driver.has_spent_silent_credit(old driver, sent.counted_ns(sent.home))
+    }
+  } else {
+    driver.scheduler.silent_credit_ns == old driver.scheduler.silent_credit_ns
+  }
+
   match call {
     :add_home(settings, weight) => _ = driver.add_home(settings, weight)
     :set_weight(id, weight) => driver.set_weight(id, weight)
@@ -66,6 +74,14 @@ fn make_turn(edit driver: Driver, report: Report) -> Sent? {
     if Int(id) < old driver.slots.size and standing_of((old driver).home(id)) == :busy {
       result is some(sent) and driver.has_spent(old driver, id, sent.counted_ns(id))
     }
+  }
+
+  claim if result is some(sent) {
+    if (old driver).is_held_up_by(sent.home) {
+      driver.has_spent_silent_credit(old driver, sent.counted_ns(sent.home))
+    }
+  } else {
+    driver.scheduler.silent_credit_ns == old driver.scheduler.silent_credit_ns
   }
 
   var card = WitnessCard { report }, was_refused = false
@@ -169,6 +185,27 @@ spec fn Driver.is_fair(self, a: HomeId, a_ns: Int, b: HomeId, b_ns: Int) -> Bool
 
 spec fn Driver.allowance_ns(self, id: HomeId) -> Int {
   16_000_000 + min(Int(@slots[id].highest_limit_us) * 1000, 925_000_000)
+}
+
+// While a home that isn't silent is busy, the silent homes never hold the air for longer than 16 ms
+// and one more burst. That's so from any state, and whatever else is called.
+internal fn silent_runs_are_short(edit driver: Driver, calls: [Call]) -> ProofOnly<Bool> {
+  claim result
+
+  spec var run_ns = 0      // How long the silent homes have now held up another.
+  spec var longest_ns = 0  // The longest that they'd done so when they got one more burst.
+  for call in calls {
+    invariant longest_ns < 16_000_000
+    invariant 9 * run_ns + driver.scheduler.silent_credit_ns <= 9 * 16_000_000
+
+    spec before = driver
+    sent = make_call(edit driver, call) else continue
+    spec is_held_up = before.is_held_up_by(sent.home)
+    spec longest_ns = if is_held_up { max(longest_ns, run_ns) } else { longest_ns }
+    spec run_ns = if is_held_up { run_ns + sent.counted_ns(sent.home) } else { 0 }
+  }
+
+  proof_only(longest_ns < 16_000_000)
 }
 
 // A caller who never stops asking for turns, and makes whichever calls it likes between them.

@@ -22,8 +22,9 @@ pub type Scheduler {
   next_round: Line = Line(),  // Homes that are in debt.
   silent: Line = Line(),
   // How far the silent homes are behind their tenth, in the others' airtime.
-  silent_credit_ns: Int = 0,
+  pub readonly silent_credit_ns: Int = 0,
 }
+  claim @silent_credit_ns <= 9 * 16_000_000
   claim @light.homes() == @homes() and @silent.homes() == @homes()
   claim @this_round.homes() == @homes() and @next_round.homes() == @homes()
   claim every account in @accounts { account.as_of <= @round }
@@ -100,6 +101,7 @@ pub fn Scheduler.add_home(edit self, weight: Weight) {
   claim @homes() == added + 1 and @standing(added) == :idle and @weight(added) == weight
   claim @balance(added) == 16_000_000
   claim @round == old @round and identical(@accounts[..added], old @accounts[..])
+  claim @silent_credit_ns == old @silent_credit_ns
   claim every home in 0..added { @standing(home) == (old self).standing(home) }
   claim @backlog() == (old self).backlog()
 
@@ -225,6 +227,15 @@ pub fn Scheduler.end_turn(edit self, home: Size, cost_ns: Cost, standing: Standi
     cost = if other == home and (old self).standing(home) == :busy { cost_ns } else { 0 }
     @debt(other) <= max((old self).debt(other), cost)
       and ((old self).standing(other) != :busy or @spent(other) == (old self).spent(other) + cost)
+  }
+
+  // While another home is busy, a silent one has a turn only on credit, and pays for it in full.
+  claim if (old self).standing(home) == :silent {
+    every other in 0..@homes() {
+      if (old self).standing(other) == :busy {
+        old @silent_credit_ns > 0 and @silent_credit_ns == old @silent_credit_ns - 9 * cost_ns
+      }
+    }
   }
 
   // Every other home that's in line comes nearer to its turn.

@@ -101,7 +101,8 @@ fn Model.end_turn(edit self, which: Int, cost_ns: Int) {
       while @balances_ns[which] + @weights[which] * 1_000_000 <= 16_000_000 { @pass_round() }
     }
 
-    @silent_credit_ns += cost_ns
+    // The silent homes save up at most 16 ms of their own, which is nine times as much of this.
+    @silent_credit_ns = min(@silent_credit_ns + cost_ns, 9 * 16_000_000)
     if @silent.is_empty() and @silent_credit_ns > 0 { @silent_credit_ns = 0 }
   } else if @has_busy_home() {
     @silent_credit_ns -= 9 * cost_ns
@@ -159,10 +160,7 @@ fn Model.serve(edit self, edit driver: Driver, behavior: Behavior) {
   @end_turn(which, cost_ns)
 }
 
-test "a driver agrees with a plain list of homes" (
-  weights: [Weight; home_count],
-  steps: List<Step>,
-) {
+fn compare_with_model(weights: [Weight; home_count], steps: [Step]) {
   var driver = Driver()
   ids = weights.map(weight => driver.add_home(weight: weight))
   var model = Model {
@@ -200,4 +198,27 @@ test "a driver agrees with a plain list of homes" (
       expect driver.home(id) == model.homes[which] and driver.weight(id) == model.weights[which]
     }
   }
+}
+
+test "a driver agrees with a plain list of homes" (
+  weights: [Weight; home_count],
+  steps: List<Step>,
+) {
+  compare_with_model(weights, steps)
+}
+
+// Drawn steps seldom give the silent homes more than they can save up, so these lead up to that.
+test "a driver agrees with the plain list when silent homes wait behind long bursts" (
+  weights: [Weight; home_count],
+  sizes: [FrameSize; 2],
+  extra_us: u16,
+) {
+  compare_with_model(weights, [
+    :enqueue(0, sizes[0], 0),
+    :enqueue(1, sizes[1], 0),
+    :serve(:is_silent, 20),
+    :reset(2, 64, extra_us, 0),
+    :enqueue(2, 2304, 63),
+    :serve(:never_sends, 255),
+  ])
 }
