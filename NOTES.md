@@ -20,6 +20,7 @@ None.
 14. Setting a window costs a home none of its statistics or learning, and changes no other home.
 15. Setting a window, however often, doesn't change the share of the air of a busy home that isn't silent.
 16. No window that a home announces stops the program, when it's taken as README.md shows.
+17. While a home that isn't silent is busy, the silent homes never hold the air for longer than 16 ms and one more burst.
 
 ## Other rules
 - A card has one Driver for its whole life, or else one `BurstIds` for all of its Homes. Home ids, burst ids and reports mean nothing to another Driver, and it's the caller's job to keep two Drivers' homes apart.
@@ -52,8 +53,9 @@ None.
 - A burst counts for the airtime of all its reported tries, probes included. If its report is refused or has no tries, it counts as if it had used every retry. The home's statistics don't count that.
 - Each home has a balance of airtime, which pays for its bursts. It starts at 16 ms, and never holds more. **A home has been taking more than its share if its balance is below zero,** and then it's in debt.
 - Busy homes that aren't silent or in debt take turns, a burst each. When all are in debt, a new round begins, which pays every home 1 ms for each unit of its weight, even if it's idle or silent.
-- A home is light if a frame is queued for it while its queue is empty and it isn't in debt. Light homes go before all others, for one burst each, in the order that those frames were queued. Silent homes that are due get their tenth afterward.
+- A home is light if a frame is queued for it while its queue is empty and it isn't in debt. Light homes go before all others, for one burst each, in the order that those frames were queued. Silent homes that are due come afterward.
 - A home that has just been added is light with its first frame. So adding a home with a frame before every turn holds up the busy homes for as long as you keep adding them.
 - While a home that isn't silent is busy, the silent homes get a tenth of the air between them, in turn, a burst each. They're due a burst whenever they've had less. Those bursts cost their own balances nothing, and the tenth isn't saved up while no home is silent.
+- The silent homes save up at most 16 ms of their own airtime between them, which takes 144 ms of the others'. Whatever more they'd be due is forgotten.
 - Nobody owes for air that nobody else wanted. If a home has a turn while no other is busy, except silent ones that aren't due, as many rounds pass as its balance has room for. If a silent home has one while only silent homes are busy, it puts them no further in debt, and a round passes for each ms of it, rounded up.
 - The driver has no clock, so no debt is paid off while every home is idle.

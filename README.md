@@ -145,7 +145,7 @@ This prints `clinic 4, house 2`. While both are busy, the clinic gets two thirds
 
 - **The allowance.** A home's allowance is 16 ms plus the highest time limit that it has had, and at most 941 ms. Take two homes that stay busy and aren't silent, and divide each one's airtime and allowance by its weight. Over any stretch, however long, the airtimes differ by no more than the sum of the allowances. With the default settings and weights, that's 132 ms. A burst whose report is refused or has no tries counts as if it had used every retry.
 - **Light homes go first.** If you queue a frame for an idle home that hasn't been taking more than its share, it gets the next turn, behind any other such homes. An idle home saves up at most 16 ms for that. So a call can still have to wait if it needs more than that while the busy homes have one burst each, as it may behind many homes with high time limits.
-- **Silent homes get a tenth of the air between them,** while any other is busy. A home is silent from its fourth unanswered burst in a row until it answers or is reset.
+- **Silent homes get a tenth of the air between them,** while any other is busy. A home is silent from its fourth unanswered burst in a row until it answers or is reset. They save up at most 16 ms between them, so they get less than a tenth during a rush of light homes or behind very long bursts.
 
 NOTES.md has the exact rules.
 
@@ -208,6 +208,7 @@ These hold whatever the card reports. Airtime means the package's own formula: 3
 - `set_window` changes that home just as it would if you'd set it yourself. It changes no other home, and no weight, balance or place in the order of turns.
 - A home has the weight that you last gave it. `set_weight` changes no home's queue or statistics. Only a turn changes what a home has saved up or owes, so a reset or a new weight doesn't.
 - Two homes that are busy at every turn, aren't silent and keep their weights get airtime in proportion to them, within the allowance above. That's from any state, for any number of turns, whatever else you call, including `set_window` (proofs/sharing.stet).
+- While a home that isn't silent is busy, the silent homes never hold the air for longer than 16 ms and one more burst. That too is from any state, whatever else you call.
 - If you keep asking for turns, every home with a missing frame gets one, unless you reset it or add homes without end. No limit on the wait is proved.
 - One call of `serve_next` takes at most 926 steps for each busy home, where a step passes over one home. Over a Driver's life, each burst adds at most one step for each millisecond that it counts for, rounded up, and nothing else adds any.
 - `serve_next` ends and never allocates, apart from what your card does. That's proved with a card that only returns a report, which may be any report (proved.stet). `enqueue`, `set_weight`, `set_window` and `reset_home` never allocate.
@@ -216,7 +217,7 @@ These hold whatever the card reports. Airtime means the package's own formula: 3
 - They believe the card. A bitmap that wrongly names a frame that was sent will lose it, and a card that makes more tries than it reports can overrun the time limit.
 - They take for granted that a card has one numbering: either one Driver or one `BurstIds`. Neither can be copied, but nothing stops you from making a second. Its ids would repeat the first's, so a late report could free a frame that never arrived.
 - They keep a burst within the window only when it's started. Without a Driver, a burst in flight may carry frames beyond a window that you've since made smaller.
-- They say nothing of a home's share while it's silent. On a very weak link, a small window makes a home silent more often, and so can cost it much of its air. At 2 dB, beside one busy home and ten silent ones, setting the window from 64 to 1 took a home from 42% of the air to 17%.
+- They promise a home no share while it's silent. On a very weak link, a small window makes a home silent more often, and so can cost it much of its air. At 2 dB, beside one busy home and ten silent ones, setting the window from 64 to 1 took a home from 42% of the air to 17%.
 - They take for granted that your card doesn't itself call a Home or the Card port.
 - They count steps, and not time. That a step and the rest of a turn each take bounded time is only measured.
 - They're about calls that return, and only rule out a panic in `announced_window`. See the last section.
@@ -231,7 +232,7 @@ These hold whatever the card reports. Airtime means the package's own formula: 3
 - That a bitmap is accepted when it also acknowledges frames of earlier bursts, even those that a smaller window has left outside.
 - That probes do get sent and at which speeds, and that a burst is as long as it could be.
 - The counts of delivered and resent frames and of probes, and the reason that's given for a refused report.
-- The Driver's exact order of turns: that light homes go first, that a home is silent from its fourth unanswered burst, the silent homes' tenth, and that nobody owes for air that nobody else wanted. It's compared with a plain list of Homes, with a card that answers, is silent or misreports.
+- The Driver's exact order of turns: that light homes go first, that a home is silent from its fourth unanswered burst, that the silent homes do get their tenth or all that they've saved up, and that nobody owes for air that nobody else wanted. It's compared with a plain list of Homes, with a card that answers, is silent or misreports.
 - The shares and delays on the simulated card (tests/sharing.tests). Behind 30 busy homes at 10 dB, 95% of a call's frames arrive within 12 ms.
 
 ## What's checked at run time

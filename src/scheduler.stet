@@ -4,11 +4,14 @@
 // any balance that isn't a debt, and then waits for as many rounds as it takes to pay it off.
 part proofs/backlog, proofs/waiting
 
-import ./account { Account, Cost, Weight, quantum_ns }
+import ./account { Account, Cost, Weight, max_balance_ns, quantum_ns }
 import ./line { Line }
 
 // The silent homes get one part of the air for every this many that the others get.
 const others_parts = 9
+
+// Between them, they save up no more airtime of their own than an idle home does.
+const max_silent_credit_ns = others_parts * max_balance_ns
 
 // A silent home has a frame too, but `busy` is for those that aren't silent.
 pub type Standing = idle | busy | silent
@@ -274,7 +277,9 @@ fn Scheduler.charge(edit self, home: Size, cost_ns: Cost) {
   claim if @has_busy_home() or (old self).are_silent_due() { @round == old @round }
   claim @round >= old @round and @debt(home) <= cost_ns and @weight(home) == (old self).weight(home)
   claim @accounts == (old @accounts).with_item_at(home, @accounts[home])
-  claim if @silent.front is not none { @silent_credit_ns == old @silent_credit_ns + cost_ns }
+  claim if @silent.front is not none {
+    @silent_credit_ns == min(old @silent_credit_ns + cost_ns, 9 * 16_000_000)
+  }
 
   @accounts[home].charge(@round, cost_ns)
 
@@ -284,8 +289,8 @@ fn Scheduler.charge(edit self, home: Size, cost_ns: Cost) {
   }
 
   // While no home is silent, this pays off the silent homes' debt, but saves up nothing for them.
-  @silent_credit_ns += cost_ns
-  if @silent.front is none { @silent_credit_ns = min(@silent_credit_ns, 0) }
+  most_ns = if @silent.front is none { 0 } else { max_silent_credit_ns }
+  @silent_credit_ns = min(@silent_credit_ns + cost_ns, most_ns)
 }
 
 fn Scheduler.charge_silent(edit self, cost_ns: Cost) {
