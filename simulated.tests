@@ -112,3 +112,43 @@ test "each frame of any burst arrives as often as its own length says" (
     expect (F64(arrivals[at]) - 1000.0 * link.chance(rate, Int(sizes[at]) + 40)).abs() < 80.0
   }
 }
+
+// A home without a Driver, on the card.
+type Lone { card: SimulatedCard, id: HomeId, home: Home = Home(), ids: BurstIds = BurstIds() }
+
+fn Lone.new(seed: Int) -> Lone {
+  var lone = Lone { card: SimulatedCard(seed), id: HomeId(0) }
+  lone.card.connect(lone.id, Link { snr_db: 28.0, answer_loss: 0.0 })
+  lone
+}
+
+fn Lone.send(edit self) -> (Burst, Report) {
+  burst = @home.start_burst(edit @ids) else panic("it has a frame")
+  (burst, @card.transmit(@id, burst))
+}
+
+fn Lone.time_out(edit self) { @home.cancel_burst() }
+
+// Whether the card would stop the program for a resend of this frame.
+fn Lone.catches(self, number: Int) -> Bool {
+  resend = Burst { ..burst_of(1), frames: Frames { first: number, bits: 1 } }
+  @card.neighbors.get(@id)?.breach(resend) == :resent_after_acknowledgment
+}
+
+test "a burst that timed out can be sent again, though its frame arrived" {
+  var lone = Lone(1)
+  _ = lone.home.enqueue(1500)
+  _ = lone.home.finish_burst(lone.send().1)
+  _ = lone.home.enqueue(1500)
+  (_, late) = lone.send()
+  expect lone.catches(1)
+
+  lone.time_out()
+  expect lone.card.received(lone.id) == 2 and lone.catches(0)
+  expect lone.home.finish_burst(late) fails :not_in_flight
+
+  (burst, report) = lone.send()
+  expect burst.frames.numbers().list() == [1]
+  expect lone.home.finish_burst(report).numbers().list() == [1]
+  expect lone.card.received(lone.id) == 2 and lone.catches(1)
+}
