@@ -152,3 +152,31 @@ test "a burst that timed out can be sent again, though its frame arrived" {
   expect lone.home.finish_burst(report).numbers().list() == [1]
   expect lone.card.received(lone.id) == 2 and lone.catches(1)
 }
+
+// Each burst has a new frame if there's room, on a link that may lose frames or answers.
+data Exchange { snr_db: u8, answer_loss: u8, is_accepted: Bool, extra_timeouts: u8 }
+
+test "the card catches a resend of just the frames that an accepted report has named" (
+  seed: u8,
+  exchanges: List<Exchange>,
+) {
+  var lone = Lone(seed), acknowledged = Set<Int>()
+  for exchange in exchanges {
+    snr_db = F64(exchange.snr_db % 8)
+    lone.card.set_link(lone.id, Link { snr_db, answer_loss: F64(exchange.answer_loss) / 255.0 })
+    _ = lone.home.enqueue(1500)
+    (burst, report) = lone.send()
+    receiver = lone.card.neighbors.get(lone.id)?.receiver
+    if exchange.is_accepted {
+      _ = lone.home.finish_burst(report)
+      for number in Frames { ..burst.frames, bits: report.arrived }.numbers() {
+        acknowledged.add(number)
+      }
+    } else {
+      for _ in 0..=exchange.extra_timeouts % 3 { lone.time_out() }
+    }
+
+    expect lone.card.neighbors.get(lone.id)?.receiver == receiver
+    for number in 0..=exchanges.size { expect lone.catches(number) == acknowledged.has(number) }
+  }
+}
