@@ -44,6 +44,7 @@ None.
 - After an unanswered burst, a home gets one frame a burst and no probes until it answers.
 - Resetting a home drops its queue, which is handed back, along with its statistics and all that was learned. Its receiver has to start again too. It keeps its weight and its balance.
 - The simulated card loses each frame by its own length on the air, with the chance that `Link.chance` gives.
+- Only the simulated card's last report for a home can be discarded. To do that twice, before any report, or after one with no answer changes nothing.
 - A simulated receiver whose window is set keeps its link and all that it has received, even beyond the new window.
 
 ### Sharing the air

@@ -151,6 +151,39 @@ NOTES.md has the exact rules.
 
 **What distant homes give up.** Equal airtime carries less on a slow link. Beside a home at 28 dB, one at 4 dB gets 2.3 Mbit/s, where turns of a burst each gave it 3.5. The near home goes from 13.5 to 27. To give a distant home more, raise its weight. A home that fades out is also tried less often, whatever its weight: with ten silent homes and one that's busy, each is tried about once a second, so it can take that long to notice that it's back.
 
+## Trying faults on the simulated card
+A frame counts as acknowledged only once a report that names it is accepted. So after a timeout it's sent again, even if it arrived. The simulated card takes each report as accepted, unless you call `discard_report` before that home's next burst. Its receiver then keeps those frames, and it still catches a resend of any that an earlier report acknowledged.
+
+```stet
+import village/ratepicker { Burst, BurstIds, Card, Home, HomeId, Report }
+import village/ratepicker/simulated { Link, SimulatedCard }
+
+fn send(edit card: SimulatedCard, id: HomeId, burst: Burst) -> Report {
+  with Card = edit card { Card.transmit(id, burst) }
+}
+
+fn main() {
+  var ids = BurstIds(), home = Home(), card = SimulatedCard(seed: 1)
+  school = HomeId(0)  // Without a Driver, you number the homes yourself.
+  card.connect(school, Link { snr_db: 28.0, answer_loss: 0.0 })
+
+  _ = home.enqueue(1500)
+  first = home.start_burst(edit ids) else panic("it has a frame")
+  _ = home.finish_burst(send(edit card, school, first))
+
+  // The next frame arrives, but its burst times out.
+  _ = home.enqueue(1500)
+  _ = send(edit card, school, home.start_burst(edit ids) else panic("it has a frame"))
+  home.cancel_burst()
+  card.discard_report(school)
+
+  again = home.start_burst(edit ids) else panic("it still has that frame")
+  delivered = home.finish_burst(send(edit card, school, again))
+  Console.print("delivered {delivered.numbers().list()}, {card.received(school)} received")
+}
+```
+This prints `delivered [1], 2 received`.
+
 ## How it chooses a speed
 It takes the speed whose bit rate, times the share of bytes that have lately arrived at it, is highest. On the simulated card, with the default settings and a full queue, that delivers about this much payload, in Mbit/s:
 
@@ -227,6 +260,7 @@ These hold whatever the card reports. Airtime means the package's own formula: 3
 - How much it delivers. On the simulated card, with the default settings and a full queue of 1,500-byte frames, that's over 70% of what the best single speed would with no overhead, on steady links and within two seconds of a change in the weather. Shorter bursts get less, since each try costs 300 us: as little as 68% at the shortest time limit, 37% with one frame queued at a time, and 33% with a full queue of 60-byte frames.
 - With mixed sizes, that it delivers at least 3.8, 8.3 and 24.5 Mbit/s for the mix in the table above. For any two sizes at 4 to 9 dB, where each is at least one frame in 30, that it gets over 80% of what it would with probing off. The figures for where it falls short were measured once.
 - That the simulated card loses each frame by its own length, and that a receiver keeps its link and its frames when its window is set.
+- That after `discard_report`, the simulated card catches a resend of just the frames that accepted reports have named.
 - That the example's three ways of taking an announcement work with any number (test/users.sh).
 - That a new window is put to use. At 28 dB, a home whose window goes from 1 to 64 delivers at least 45 Mbit/s in the next second.
 - That a bitmap is accepted when it also acknowledges frames of earlier bursts, even those that a smaller window has left outside.

@@ -58,11 +58,16 @@ fn Receiver.bitmap(self, first: Int) -> u64 {
   bits
 }
 
-// `told` is the receiver as it was when it last got an answer through to the driver.
-type Neighbor { link: Link, receiver: Receiver, told: Receiver }
+type Neighbor {
+  link: Link,
+  receiver: Receiver,
+  told: Receiver,         // The receiver as it was at the last answer that the driver accepted.
+  told_before: Receiver,  // What `told` was before the last report, in case that isn't accepted.
+}
 
 fn Neighbor.new(link: Link, window: WindowSize) -> Neighbor {
-  Neighbor { link, receiver: Receiver { window }, told: Receiver { window } }
+  empty = Receiver { window }
+  Neighbor { link, receiver: empty, told: empty, told_before: empty }
 }
 
 type Breach = wrong_last_speed | resent_after_acknowledgment | beyond_window
@@ -114,6 +119,13 @@ pub fn SimulatedCard.set_window(edit self, home: HomeId, window: WindowSize) {
   neighbor.receiver.window = window
 }
 
+// Tells the card that its last report for this home wasn't accepted, as after a timeout. The
+// receiver keeps its frames, but those that only this report acknowledged may be sent again.
+pub fn SimulatedCard.discard_report(edit self, home: HomeId) {
+  edit neighbor = @neighbors.get(home) else panic("that home isn't connected")
+  neighbor.told = neighbor.told_before
+}
+
 // How many frames the home has received with none missing before them.
 pub fn SimulatedCard.received(self, home: HomeId) -> Int {
   (@neighbors.get(home) else panic("that home isn't connected")).receiver.start
@@ -124,6 +136,7 @@ pub SimulatedCard is Card {
     edit neighbor = @neighbors.get(home) else panic("that home isn't connected")
     if neighbor.breach(burst) is some(breach) { panic("the driver broke a rule: {breach.name}") }
 
+    neighbor.told_before = neighbor.told
     var report = Report { burst_id: burst.id, attempts: [0; 4], arrived: 0 }
     for index, stage in burst.chain.stages {
       while report.attempts[index] < stage.tries {

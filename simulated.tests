@@ -127,7 +127,10 @@ fn Lone.send(edit self) -> (Burst, Report) {
   (burst, @card.transmit(@id, burst))
 }
 
-fn Lone.time_out(edit self) { @home.cancel_burst() }
+fn Lone.time_out(edit self) {
+  @home.cancel_burst()
+  @card.discard_report(@id)
+}
 
 // Whether the card would stop the program for a resend of this frame.
 fn Lone.catches(self, number: Int) -> Bool {
@@ -151,6 +154,16 @@ test "a burst that timed out can be sent again, though its frame arrived" {
   expect burst.frames.numbers().list() == [1]
   expect lone.home.finish_burst(report).numbers().list() == [1]
   expect lone.card.received(lone.id) == 2 and lone.catches(1)
+}
+
+test "discarding one home's report leaves another's standing, and needs no report before it" {
+  var lone = Lone(1)
+  other = HomeId(1)
+  lone.card.connect(other, Link { snr_db: 28.0 })
+  _ = lone.home.enqueue(1500)
+  _ = lone.send()
+  lone.card.discard_report(other)
+  expect lone.catches(0) and lone.card.received(other) == 0
 }
 
 // Each burst has a new frame if there's room, on a link that may lose frames or answers.

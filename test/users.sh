@@ -34,12 +34,27 @@ refused() {
   fi
 }
 
+# stops N EDIT WHY: after this edit, the Nth program builds, and then panics for this reason.
+stops() {
+  example "$1" | sed "$2" >main.stet
+  if stet run main.stet >said 2>&1 || ! grep -q "$3" said; then
+    echo "expected a panic for $3 after $2"
+    cat said
+    exit 1
+  fi
+}
+
 prints 1 "5000 frames delivered, now at 39000 kbit/s"
 prints 2 "refused: the report isn't about the burst that's in flight
 the clinic got frames [0]"
 prints 3 "room for 0
 20 received, room for 4"
 prints 4 "clinic 4, house 2"
+prints 5 "delivered [1], 2 received"
+
+# The card still catches a resend of an earlier report's frame, or of any frame if it isn't told.
+stops 5 's/school, again)/school, first)/' resent_after_acknowledgment
+stops 5 '/discard_report/d' resent_after_acknowledgment
 
 # No burst starts without the card's numbering, with a throwaway one, or with a copy of it.
 refused 2 's/start_burst(edit ids)/start_burst()/' arg-count
