@@ -56,6 +56,11 @@ test "when every answer is lost, the frames arrive but the card uses up the chai
   expect card.received(id) == 3
 }
 
+test "a short frame has a chance at 0 dB, and none just below" {
+  expect Link { snr_db: each(0.0, -0.0) }.chance(:mcs0, 100).to_fixed(3) == "0.746"
+  expect Link { snr_db: -0.01 }.chance(:mcs0, 100) == 0.0
+}
+
 test "a large frame among small ones is lost more often than they are" {
   var large = 0, small = 0
   for seed in 0..10_000 {

@@ -121,6 +121,19 @@ test "it loses no frame to an outage, and recovers afterward" {
   expect home.missing().first <= rig.card.received(rig.home)
 }
 
+test "no short frame gets through an outage, and all of them do afterward" {
+  var rig = Rig(1, each(-0.5, -20.0, -60.0))
+  size = each<FrameSize>(60, 1)
+  for _ in 0..64 { _ = rig.driver.enqueue(rig.home, size) }
+  while rig.card.elapsed_ns < 10_000_000_000 { expect rig.serve().count() == 0 }
+  totals = rig.driver.home(rig.home).totals
+  expect rig.card.received(rig.home) == 0 and totals.unanswered_run == totals.bursts
+
+  rig.card.set_link(rig.home, Link { snr_db: 28.0 })
+  for _ in 0..64 { _ = rig.serve() }
+  expect rig.driver.home(rig.home).totals.delivered == 64 and rig.card.received(rig.home) == 64
+}
+
 test "a home that's out of reach leaves most of the air to one that works" {
   var rig = Rig(each(0..5), 28.0)
   dead = rig.driver.add_home()
