@@ -29,6 +29,8 @@ pub data Link {
 
 // The chance that a frame arrives, given its length on the air.
 pub fn Link.chance(self, rate: Rate, bytes: Int) -> F64 {
+  claim if @snr_db < 0.0 { result == 0.0 }
+
   full_sized = 1.0 / (1.0 + (1.5 * (threshold_db(rate) - @snr_db)).exp())
   full_sized.pow(F64(bytes) / 1540.0)
 }

@@ -1,4 +1,4 @@
-import ./ratepicker { BurstIds, Driver, FrameSize, Frames, Home, Settings }
+import ./ratepicker { BurstIds, Chain, Driver, FrameSize, Frames, Home, Settings, Stage }
 
 fn burst_of(frames: Int) -> Burst {
   var home = Home(), ids = BurstIds()
@@ -59,6 +59,23 @@ test "when every answer is lost, the frames arrive but the card uses up the chai
 test "a short frame has a chance at 0 dB, and none just below" {
   expect Link { snr_db: each(0.0, -0.0) }.chance(:mcs0, 100).to_fixed(3) == "0.746"
   expect Link { snr_db: -0.01 }.chance(:mcs0, 100) == 0.0
+}
+
+test "below 0 dB no frame arrives, whatever its size or speed" (
+  seed: u8,
+  snr_db: F64,
+  rate: Rate,
+  sizes: [FrameSize; 3],
+) {
+  var lone = Lone(seed)
+  for size in sizes { _ = lone.home.enqueue(size) }
+  burst = lone.home.start_burst(edit lone.ids) else panic("it has frames")
+  stage = Stage { rate, tries: 5 }
+
+  lone.card.set_link(lone.id, Link { snr_db: if snr_db < 0.0 { snr_db } else { -0.01 } })
+  report = lone.card.transmit(lone.id, Burst { ..burst, chain: Chain(stage, stage, stage) })
+  expect report == Report { burst_id: 0, attempts: [5, 5, 5, 1], arrived: 0 }
+  expect lone.card.neighbors.get(lone.id)?.receiver == Receiver { window: 64 }
 }
 
 test "a large frame among small ones is lost more often than they are" {
