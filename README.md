@@ -184,6 +184,8 @@ fn main() {
 ```
 This prints `delivered [1], 2 received`.
 
+For an outage, set a link below 0 dB. Then no frame arrives, whatever its size or speed.
+
 ## How it chooses a speed
 It takes the speed whose bit rate, times the share of bytes that have lately arrived at it, is highest. On the simulated card, with the default settings and a full queue, that delivers about this much payload, in Mbit/s:
 
@@ -245,6 +247,8 @@ These hold whatever the card reports. Airtime means the package's own formula: 3
 - If you keep asking for turns, every home with a missing frame gets one, unless you reset it or add homes without end. No limit on the wait is proved.
 - One call of `serve_next` takes at most 926 steps for each busy home, where a step passes over one home. Over a Driver's life, each burst adds at most one step for each millisecond that it counts for, rounded up, and nothing else adds any.
 - `serve_next` ends and never allocates, apart from what your card does. That's proved with a card that only returns a report, which may be any report (proved.stet). `enqueue`, `set_weight`, `set_window` and `reset_home` never allocate.
+
+**On the simulated card,** `Link.chance` is 0 below 0 dB. That the card then delivers nothing is only tested.
 
 **Where the proofs stop:**
 - They believe the card. A bitmap that wrongly names a frame that was sent will lose it, and a card that makes more tries than it reports can overrun the time limit.

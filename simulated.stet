@@ -27,10 +27,11 @@ pub data Link {
   answer_loss: F64 = 0.02,  // The chance that the home's bitmap is lost on its way back.
 }
 
-// The chance that a frame arrives, given its length on the air.
+// The chance that a frame arrives, given its length on the air. A link below 0 dB is an outage.
 pub fn Link.chance(self, rate: Rate, bytes: Int) -> F64 {
   claim if @snr_db < 0.0 { result == 0.0 }
 
+  if @snr_db < 0.0 { return 0.0 }
   full_sized = 1.0 / (1.0 + (1.5 * (threshold_db(rate) - @snr_db)).exp())
   full_sized.pow(F64(bytes) / 1540.0)
 }
