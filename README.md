@@ -197,6 +197,9 @@ It takes the speed whose bit rate, times the share of bytes that have lately arr
 
 That's about 85% to 95% of what the best fixed speed gives. The one rule falls short in these ways:
 - **Rare large frames on a weak link.** A speed can look good on short frames, and then a large one that it keeps losing holds up the window. With one 1,500-byte frame in 100 among 60-byte ones, it got 83% of the best fixed speed at 5 dB. At 2 dB it got 60%, which is worse than turning probing off. With one in 1,000, it got about 80% from 3 to 8 dB.
+- **Mixed sizes below 3 dB.** These do worse than with probing off, even when large frames aren't rare. With one 1,500-byte frame in ten among 60-byte ones, it got about 88% as much at 2 dB, and 80% at 1 dB. With one in 30, it got about 82% and 65%.
+- **Recovery from the weather on the weakest links.** Below 2.5 dB, it may not be back over 70% of the best speed within two seconds of a change. Of 180 runs, 8 fell short at 2 dB, 40 at 1 dB and 99 at 0 dB. None did from 2.5 to 5 dB.
+- **A home with one frame at a time is slow to find a better speed.** When its link went from 10 to 18 dB, it took 4,200 to 5,100 frames of 1,500 bytes to go from 19.5 to 39 Mbit/s. That's 4 to 5 s of its airtime, or about a minute and a half at 50 frames a second. With a full queue it took under half a second.
 - **It ignores the 300 us that each try costs,** which matters most for short bursts. With only 60-byte frames, it got 79% at 16 dB.
 - **One average serves all sizes.** When traffic changes from large frames to short ones, it takes about half a second to find the faster speeds that those could use.
 - **Probing isn't free.** Where the slowest speed is the best, it costs up to its share of the air.
@@ -261,7 +264,7 @@ These hold whatever the card reports. Airtime means the package's own formula: 3
 
 ## What's only tested
 - The choice of speeds. The chain is compared with sorting the speeds, and the moving averages with ones in floating point, which covers the bytes that a speed is credited and blamed for. It hasn't been run on real hardware.
-- How much it delivers. On the simulated card, with the default settings and a full queue of 1,500-byte frames, that's over 70% of what the best single speed would with no overhead, on steady links and within two seconds of a change in the weather. Shorter bursts get less, since each try costs 300 us: as little as 68% at the shortest time limit, 37% with one frame queued at a time, and 33% with a full queue of 60-byte frames.
+- How much it delivers. On the simulated card, with the default settings and a full queue of 1,500-byte frames, that's over 70% of what the best single speed would with no overhead, on steady links of 4 to 28 dB, and within two seconds of a change in the weather between 8 and 28 dB. Shorter bursts get less, since each try costs 300 us: as little as 68% at the shortest time limit, 37% with one frame queued at a time, and 33% with a full queue of 60-byte frames.
 - With mixed sizes, that it delivers at least 3.8, 8.3 and 24.5 Mbit/s for the mix in the table above. For any two sizes at 4 to 9 dB, where each is at least one frame in 30, that it gets over 80% of what it would with probing off. The figures for where it falls short were measured once.
 - That the simulated card loses each frame by its own length, and that a receiver keeps its link and its frames when its window is set.
 - That after `discard_report`, the simulated card catches a resend of just the frames that accepted reports have named.
