@@ -354,6 +354,13 @@ pub fn Driver.serve_next(edit self) -> Turn? fails CardFault uses Card {
   }
 
   id = HomeId.at(@slots, try @scheduler.start_turn())
+
+  // The scheduler sees the homes as they are, so it knows when a silent one holds up another.
+  prove if (old self).is_held_up_by(id) {
+    @scheduler.standing(Int(id)) == :silent
+      and any other in 0..@scheduler.homes() { @scheduler.standing(other) == :busy }
+  }
+
   edit slot = @slots[id]
   burst = slot.home.start_burst(edit @ids) else panic("a home that gets a turn has a frame")
   report = Card.transmit(id, burst)

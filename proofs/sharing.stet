@@ -195,6 +195,7 @@ internal fn silent_runs_are_short(edit driver: Driver, calls: [Call]) -> ProofOn
   spec var run_ns = 0      // How long the silent homes have now held up another.
   spec var longest_ns = 0  // The longest that they'd done so when they got one more burst.
   for call in calls {
+    // Each burst of a run uses up credit, which never starts above what pays for 16 ms.
     invariant longest_ns < 16_000_000
     invariant 9 * run_ns + driver.scheduler.silent_credit_ns <= 9 * 16_000_000
 

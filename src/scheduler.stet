@@ -262,6 +262,8 @@ pub fn Scheduler.end_turn(edit self, home: Size, cost_ns: Cost, standing: Standi
   }
 
   proof backlog_grows_at(old self, self, home)
+
+  // Within a round, a silent home's burst leaves the balances alone, and any other's lowers them.
   prove if @round == old @round and was_silent { @credit() == (old self).credit() } by {
     same_balances(old self, self)
   }
