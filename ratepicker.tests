@@ -1,10 +1,10 @@
+import ./test/helpers { first_arrived, one_try }
+
 // Delivers just the oldest frame of each burst, on the first try.
 type OneFrameCard {}
 
 OneFrameCard is Card {
-  fn transmit(self, _home: HomeId, burst: Burst) -> Report {
-    Report { burst_id: burst.id, attempts: [1, 0, 0, 0], arrived: 1 }
-  }
+  fn transmit(self, _home: HomeId, burst: Burst) -> Report { first_arrived(burst.id) }
 }
 
 with Card = OneFrameCard {}
@@ -52,7 +52,7 @@ test "a fault names the home whose report was refused" {
   var driver = Driver()
   ids = List.filled_by(3, _ => driver.home_with(2))
   for id in ids {
-    Card.transmit.answer_next(Report { burst_id: 7, attempts: [1, 0, 0, 0], arrived: 1 })
+    Card.transmit.answer_next(first_arrived(7))
     expect driver.serve_next() fails fault and fault.home == id
   }
 }
@@ -86,7 +86,7 @@ test "a turn names the frames that it delivered, and not those that come after" 
   var driver = Driver()
   _ = driver.home_with(6)
   for burst_id, (arrived, numbers) in [(u64(0b10011), [0, 1, 4]), (0b1011, [2, 3, 5])] {
-    Card.transmit.answer_next(Report { burst_id, attempts: [1, 0, 0, 0], arrived })
+    Card.transmit.answer_next(one_try(burst_id, arrived))
     expect driver.serve_next()?.delivered.numbers().list() == numbers
   }
 }
@@ -165,7 +165,7 @@ DeadLinkCard is Card {
       return Report { burst_id: burst.id, attempts: [2, 1, 1, 1], arrived: 0 }
     }
 
-    Report { burst_id: burst.id, attempts: [1, 0, 0, 0], arrived: 1 }
+    first_arrived(burst.id)
   }
 }
 

@@ -1,4 +1,5 @@
 import ./ratepicker { BurstIds, Chain, Driver, FrameSize, Frames, Home, Settings, Stage }
+import ./test/helpers { one_try }
 
 fn burst_of(frames: Int) -> Burst {
   var home = Home(), ids = BurstIds()
@@ -10,8 +11,7 @@ test "the card catches a resend of an acknowledged frame" {
   var driver = Driver(), card = SimulatedCard(1)
   id = driver.add_home()
   card.connect(id, Link { snr_db: 60.0, answer_loss: 0.0 })
-  expect card.transmit(id, burst_of(3))
-    == Report { burst_id: 0, attempts: [1, 0, 0, 0], arrived: 7 }
+  expect card.transmit(id, burst_of(3)) == one_try(0, 7)
   expect card.neighbors.get(id)?.breach(burst_of(1)) == :resent_after_acknowledgment
 }
 

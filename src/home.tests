@@ -1,3 +1,4 @@
+import ../test/helpers { first_arrived }
 import ./outcomes { full_frames }
 
 fn Home.fill(edit self, size: FrameSize) {
@@ -104,8 +105,7 @@ test "a report that can't be true is refused, and changes nothing" {
   expect home.report([1, 0, 0, 0], 0) fails :not_in_flight
   _ = home.started()
   before = home
-  stale = Report { burst_id: 7, attempts: [1, 0, 0, 0], arrived: 1 }
-  expect home.finish_burst(stale) fails :not_in_flight
+  expect home.finish_burst(first_arrived(7)) fails :not_in_flight
   expect home.report([3, 0, 0, 0], 1) fails :too_many_attempts
   expect home.report([2, 1, 1, 2], 1) fails :too_many_attempts
   expect home.report([1, 0, 0, 0], 1 << 17) fails :arrived_without_being_sent
@@ -120,9 +120,7 @@ test "a burst that never went out judges no speed, and is offered again" {
   if each(true, false) { home.cancel_burst() } else { _ = home.report([0; 4], 0) }
   expect home.counts().all(count => count == (0, 0))
   expect home.started().frames == first.frames
-
-  late = Report { burst_id: first.id, attempts: [1, 0, 0, 0], arrived: 1 }
-  expect home.finish_burst(late) fails :not_in_flight
+  expect home.finish_burst(first_arrived(first.id)) fails :not_in_flight
 }
 
 test "a burst's id is no lower than the card's next, and never one that the home has used" {

@@ -4,6 +4,7 @@ import ratepicker {
   Burst, BurstIds, Card, CardFault, Driver, FrameSize, Home, HomeId, Percent, Report, Settings,
   Weight, WindowSize,
 }
+import ./helpers { one_try }
 
 const home_count = 4
 
@@ -23,11 +24,7 @@ type Step =
 fn Behavior.report(self, burst: Burst) -> Report {
   unsent = Report { burst_id: burst.id, attempts: [0; 4], arrived: 0 }
   match self {
-    :answers(lost) => Report {
-      ..unsent,
-      attempts: [1, 0, 0, 0],
-      arrived: burst.frames.bits & ~lost,
-    }
+    :answers(lost) => one_try(burst.id, burst.frames.bits & ~lost)
     :is_silent => {
       var report = unsent
       for index, stage in burst.chain.stages { report.attempts[index] = stage.tries }

@@ -1,5 +1,6 @@
 // A card that gives its reports late, or more than once.
 import ratepicker { Burst, BurstIds, Card, CardFault, Driver, Home, HomeId, Rate, Report, Settings }
+import ./helpers { first_arrived }
 
 const home_count = 3
 
@@ -13,7 +14,7 @@ type RepeatingCard { reports: List<Report> = [], repeats: Int? = none }
 
 RepeatingCard is Card {
   fn transmit(edit self, _home: HomeId, burst: Burst) -> Report {
-    @reports.push(first_arrived(burst))
+    @reports.push(first_arrived(burst.id))
     @reports[@repeats.take() else (@reports.size - 1)]
   }
 }
@@ -45,11 +46,6 @@ test "a report on any earlier burst delivers no frame and judges no speed" (step
   }
 }
 
-// The report that a burst's oldest frame arrived on the first try.
-fn first_arrived(burst: Burst) -> Report {
-  Report { burst_id: burst.id, attempts: [1, 0, 0, 0], arrived: 1 }
-}
-
 fn home_with_a_frame() -> Home {
   var home = Home()
   _ = home.enqueue(100)
@@ -65,10 +61,10 @@ test "a Home refuses the report on a neighbor's burst, or on one of the Home tha
   if is_replaced { homes[0] = home_with_a_frame() }
   edit home = homes[if is_replaced { 0 } else { 1 }]
   own = home.start_burst(edit ids) else panic("it has a frame to send")
-  expect home.finish_burst(first_arrived(canceled)) fails :not_in_flight
+  expect home.finish_burst(first_arrived(canceled.id)) fails :not_in_flight
   expect home.missing().numbers().list() == [0]
   expect Rate.all.all(rate => home.estimate(rate) == Home().estimate(rate))
-  expect home.finish_burst(first_arrived(own)).numbers().list() == [0]
+  expect home.finish_burst(first_arrived(own.id)).numbers().list() == [0]
 }
 
 // In `hear`, a Home is handed the report on any of the card's bursts so far, whoever that was for.
@@ -87,7 +83,7 @@ test "among Homes that share a card, a report counts only for its own burst" (
         _ = homes[which].enqueue(100)
         burst = homes[which].start_burst(edit ids) else continue
         awaited[which] = reports.size
-        reports.push(first_arrived(burst))
+        reports.push(first_arrived(burst.id))
       }
       :cancel(which) => {
         homes[which].cancel_burst()

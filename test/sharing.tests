@@ -3,6 +3,7 @@ import ratepicker {
   Burst, Card, Driver, HomeId, Rate, Report, Settings, Totals, Turn, Weight, WindowSize,
 }
 import ratepicker/simulated { Link, SimulatedCard }
+import ./helpers { one_try }
 
 type Village { driver: Driver = Driver(), card: SimulatedCard, refilled: List<HomeId> = [] }
 
@@ -224,7 +225,7 @@ MisquotingCard is Card {
 
     @bursts += 1
     @counted_ns += burst.chain.worst_case_ns(burst.bytes)
-    Report { burst_id: burst.id + 1, attempts: [1, 0, 0, 0], arrived: burst.frames.bits }
+    one_try(burst.id + 1, burst.frames.bits)
   }
 }
 
