@@ -1,5 +1,5 @@
 import ../test/helpers { first_arrived }
-import ./outcomes { full_frames }
+import ./learner { taught }
 
 fn Home.fill(edit self, size: FrameSize) {
   while @enqueue(size) is not none {}
@@ -20,7 +20,7 @@ fn Home.report(edit self, attempts: [u8; 4], arrived: u64) -> List<Int> {
 // A home with a full queue, which has seen every speed work. Its chain is mcs7, 6, 5 and 0.
 fn clear_sky(settings: Settings = Settings {}) -> Home {
   var home = Home(settings)
-  for rate in Rate.all { home.learner.record(rate, full_frames(100, 100), 0, 0) }
+  home.learner = taught([100; 8])
   home.fill(1500)
   home
 }

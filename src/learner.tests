@@ -1,7 +1,10 @@
-import ./outcomes { full_frames }
+// The outcome for frames that all have 1,500 bytes.
+fn full_frames(sent: Trials, arrived: Size) -> Outcome {
+  Outcome { sent, arrived, sent_bytes: sent * 1540, arrived_bytes: arrived * 1540 }
+}
 
 // A learner that has seen 100 frames at each speed, of which the given number arrived.
-fn taught(percents: [Size]) -> Learner {
+pub fn taught(percents: [Size]) -> Learner {
   var learner = Learner()
   for index, percent in percents {
     learner.record(Rate.all[index], full_frames(100, percent), 0, 0)

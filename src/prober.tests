@@ -1,4 +1,4 @@
-import ./outcomes { full_frames }
+import ./learner { taught }
 
 test "a probe has to be earned in full before it's sent" {
   var prober = Prober(5)
@@ -19,11 +19,8 @@ test "a long calm saves up for only one of the longest probes" {
 
 // The first few speeds that are probed, after seeing these percentages arrive.
 fn turns(percents: [Size], count: Int) -> List<Int> {
-  var learner = Learner(), prober = Prober(5), rates = List<Int>()
-  for index, percent in percents {
-    learner.record(Rate.all[index], full_frames(100, percent), 0, 0)
-  }
-
+  learner = taught(percents)
+  var prober = Prober(5), rates = List<Int>()
   for _ in 0..count {
     rate = prober.candidate(learner, learner.best()) else break
     expect prober.pay(rate, 0)
