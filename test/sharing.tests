@@ -1,86 +1,12 @@
 // How homes share the air on the simulated card, and what a new window does to them.
-import ratepicker {
-  Burst, Card, Driver, HomeId, Rate, Report, Settings, Totals, Turn, Weight, WindowSize,
-}
+import ratepicker { Burst, Card, HomeId, Rate, Report, Settings, WindowSize }
 import ratepicker/simulated { Link, SimulatedCard }
-import ./helpers { one_try }
-
-type Village { driver: Driver = Driver(), card: SimulatedCard, refilled: List<HomeId> = [] }
-
-fn Village.new(seed: Int) -> Village { Village { card: SimulatedCard(seed) } }
-
-fn Village.add_idle(edit self, snr_db: F64, settings: Settings = Settings {}) -> HomeId {
-  id = @add(snr_db, settings)
-  _ = @refilled.pop()
-  id
-}
-
-// Adds a home whose queue is refilled before each turn.
-fn Village.add(
-  edit self,
-  snr_db: F64,
-  settings: Settings = Settings {},
-  weight: Weight = 1,
-) -> HomeId {
-  id = @driver.add_home(settings, weight)
-  @card.connect(id, Link { snr_db }, settings.window)
-  @refilled.push(id)
-  id
-}
-
-fn Village.reset(edit self, id: HomeId, snr_db: F64) {
-  settings = @driver.home(id).settings
-  _ = @driver.reset_home(id, settings)
-  @card.connect(id, Link { snr_db }, settings.window)
-}
-
-fn Village.set_window(edit self, id: HomeId, window: WindowSize) {
-  @driver.set_window(id, window)
-  @card.set_window(id, window)
-}
-
-fn Village.refill(edit self) {
-  for id in @refilled {
-    while @driver.enqueue(id, 1500) is not none {}
-  }
-}
-
-fn Village.serve(edit self) -> Turn {
-  @refill()
-  turn = with Card = edit @card { @driver.serve_next() }
-  turn else panic("a home has a frame")
-}
-
-// What each home got in a stretch of the card's airtime.
-type Stretch { elapsed_ns: Int = 0, homes: Map<HomeId, Totals> = Map() }
-
-fn Village.run(edit self, seconds: Int) -> Stretch {
-  var stretch = Stretch {}
-  while stretch.elapsed_ns < seconds * 1_000_000_000 {
-    start_ns = @card.elapsed_ns
-    turn = @serve()
-    edit totals = stretch.homes.get_or_insert(turn.home, Totals {})
-    totals.bursts += 1
-    totals.delivered += turn.delivered.count()
-    totals.airtime_ns += @card.elapsed_ns - start_ns
-    stretch.elapsed_ns += @card.elapsed_ns - start_ns
-  }
-
-  stretch
-}
+import ./helpers { Stretch, Village, one_try }
 
 // Ten seconds, after five to settle.
 fn Village.measure(edit self) -> Stretch {
   _ = @run(5)
   @run(10)
-}
-
-fn Stretch.of(self, id: HomeId) -> Totals { @homes.get(id) else Totals {} }
-
-fn Stretch.percent(self, id: HomeId) -> F64 { 100.0 * F64(@of(id).airtime_ns) / F64(@elapsed_ns) }
-
-fn Stretch.mbits(self, id: HomeId) -> F64 {
-  F64(@of(id).delivered * 1500 * 8) * 1000.0 / F64(@elapsed_ns)
 }
 
 // On a weak link, a burst then holds the air for about a tenth of a second.
@@ -109,17 +35,15 @@ test "ten silent homes share a tenth of the air, and one that answers leaves the
 }
 
 test "a lone silent home gets every turn" {
-  var driver = Driver(), card = SimulatedCard(seed: 1)
-  _ = driver.add_home()
-  dark = driver.add_home()
-  card.connect(dark, Link { snr_db: -20.0 })
-  _ = driver.enqueue(dark, 1500)
+  var village = Village(1)
+  _ = village.add_idle(28.0)
+  dark = village.add_idle(-20.0)
+  _ = village.driver.enqueue(dark, 1500)
   for turns in 1..=1000 {
-    turn = with Card = edit card { driver.serve_next() }
-    expect turn?.home == dark and driver.home(dark).totals.bursts == turns
+    expect village.serve().home == dark and village.driver.home(dark).totals.bursts == turns
   }
 
-  expect driver.home(dark).missing().numbers().list() == [0]
+  expect village.driver.home(dark).missing().numbers().list() == [0]
 }
 
 test "a near home and a distant one each get half of the air" {

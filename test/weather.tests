@@ -1,50 +1,16 @@
 // The driver against the simulated card, as a user of the package would run them.
-import ratepicker { Card, Driver, FrameSize, Frames, HomeId, Percent, Rate, Settings, WindowSize }
-import ratepicker/simulated { Link, SimulatedCard }
+import ratepicker { FrameSize, HomeId, Percent, Rate, Settings, WindowSize }
+import ratepicker/simulated { Link }
+import ./helpers { Traffic, Village, all_of }
 
-// Frames 0, spacing, 2 * spacing and so on have one size, and the rest have another.
-data Traffic { spacing: Int, size: FrameSize, rest: FrameSize }
-
-fn Traffic.size_of(self, number: Int) -> FrameSize {
-  if number % @spacing == 0 { @size } else { @rest }
+// Gives a home some seconds of this weather, and returns the Mbit/s that it was delivered.
+fn Village.mbits_at(edit self, id: HomeId, snr_db: F64, seconds: Int) -> F64 {
+  @card.set_link(id, Link { snr_db })
+  @run(seconds).mbits(id)
 }
 
-fn all_of(size: FrameSize) -> Traffic { Traffic { spacing: 1, size, rest: size } }
-
-type Rig {
-  driver: Driver,
-  card: SimulatedCard,
-  home: HomeId,
-  traffic: Traffic = all_of(1500),
-  queued: Int = 0,
-}
-
-fn Rig.new(seed: Int, snr_db: F64, settings: Settings = Settings {}) -> Rig {
-  var driver = Driver(), card = SimulatedCard(seed)
-  home = driver.add_home(settings)
-  card.connect(home, Link { snr_db }, settings.window)
-  Rig { driver, card, home }
-}
-
-// Serves one burst, and returns the frames that it delivered.
-fn Rig.serve(edit self) -> Frames {
-  turn = with Card = edit @card { @driver.serve_next() }
-  turn?.delivered else Frames { first: 0, bits: 0 }
-}
-
-// Keeps the queue full for some milliseconds of airtime, and returns the Mbit/s that were
-// delivered.
-fn Rig.run(edit self, snr_db: F64, ms: Int) -> F64 {
-  @card.set_link(@home, Link { snr_db })
-  start = @card.elapsed_ns
-  var bytes = 0
-  while @card.elapsed_ns < start + ms * 1_000_000 {
-    while @driver.enqueue(@home, @traffic.size_of(@queued)) is not none { @queued += 1 }
-    for number in @serve().numbers() { bytes += @traffic.size_of(number) }
-  }
-
-  F64(bytes * 8) * 1000.0 / F64(@card.elapsed_ns - start)
-}
+// Asks for a turn, and returns how many frames that delivered.
+fn Village.deliver(edit self) -> Int { @try_serve()?.delivered.count() else 0 }
 
 // What the best single speed would deliver to a driver that knew the link, and had no overhead.
 fn ideal(snr_db: F64) -> F64 {
@@ -58,16 +24,18 @@ fn ideal(snr_db: F64) -> F64 {
 
 test "on a steady link it delivers over 70% of the ideal" {
   snr_db = F64(each(4..=28))
-  var rig = Rig(each(1, 2), snr_db)
-  _ = rig.run(snr_db, 2000)
-  expect rig.run(snr_db, 5000) > 0.7 * ideal(snr_db)
+  var village = Village(each(1, 2))
+  id = village.add(snr_db)
+  _ = village.run(2)
+  expect village.run(5).mbits(id) > 0.7 * ideal(snr_db)
 }
 
 // The Mbit/s of payload in ten seconds on a steady link, after three to settle.
 fn settled(seed: Int, snr_db: F64, traffic: Traffic, settings: Settings = Settings {}) -> F64 {
-  var rig = Rig { ..Rig(seed, snr_db, settings), traffic }
-  _ = rig.run(snr_db, 3000)
-  rig.run(snr_db, 10_000)
+  var village = Village(seed, traffic)
+  id = village.add(snr_db, settings)
+  _ = village.run(3)
+  village.run(10).mbits(id)
 }
 
 test "full frames among short ones get most of what the best fixed speed would" {
@@ -102,45 +70,48 @@ test "on a weak link, learning costs a mix of sizes under a fifth of what the sl
 }
 
 test "within two seconds it follows a cloudburst down, and the clear sky back up" {
-  var rig = Rig(each(0..10), 28.0)
+  var village = Village(each(0..10))
+  id = village.add(28.0)
   for snr_db in [28.0, 8.0, 28.0, 15.0] {
-    _ = rig.run(snr_db, 2000)
-    expect rig.run(snr_db, 1000) > 0.7 * ideal(snr_db)
+    _ = village.mbits_at(id, snr_db, 2)
+    expect village.mbits_at(id, snr_db, 1) > 0.7 * ideal(snr_db)
   }
 }
 
 test "it loses no frame to an outage, and recovers afterward" {
-  var rig = Rig(each(0..10), 28.0)
-  _ = rig.run(28.0, 2000)
-  expect rig.run(-20.0, 5000) == 0.0
-  expect rig.driver.home(rig.home).best_rate() == :mcs0
-  _ = rig.run(28.0, 2000)
-  expect rig.run(28.0, 1000) > 0.7 * ideal(28.0)
+  var village = Village(each(0..10))
+  id = village.add(28.0)
+  _ = village.mbits_at(id, 28.0, 2)
+  expect village.mbits_at(id, -20.0, 5) == 0.0
+  expect village.driver.home(id).best_rate() == :mcs0
+  _ = village.mbits_at(id, 28.0, 2)
+  expect village.mbits_at(id, 28.0, 1) > 0.7 * ideal(28.0)
 
-  home = rig.driver.home(rig.home)
-  expect home.missing().first <= rig.card.received(rig.home)
+  home = village.driver.home(id)
+  expect home.missing().first <= village.card.received(id)
 }
 
 test "no short frame gets through an outage, and all of them do afterward" {
-  var rig = Rig(1, each(-0.5, -20.0, -60.0))
+  var village = Village(1)
+  id = village.add_idle(each(-0.5, -20.0, -60.0))
   size = each<FrameSize>(60, 1)
-  for _ in 0..64 { _ = rig.driver.enqueue(rig.home, size) }
-  while rig.card.elapsed_ns < 10_000_000_000 { expect rig.serve().count() == 0 }
-  totals = rig.driver.home(rig.home).totals
-  expect rig.card.received(rig.home) == 0 and totals.unanswered_run == totals.bursts
+  for _ in 0..64 { _ = village.driver.enqueue(id, size) }
+  while village.card.elapsed_ns < 10_000_000_000 { expect village.deliver() == 0 }
+  totals = village.driver.home(id).totals
+  expect village.card.received(id) == 0 and totals.unanswered_run == totals.bursts
 
-  rig.card.set_link(rig.home, Link { snr_db: 28.0 })
-  for _ in 0..64 { _ = rig.serve() }
-  expect rig.driver.home(rig.home).totals.delivered == 64 and rig.card.received(rig.home) == 64
+  village.card.set_link(id, Link { snr_db: 28.0 })
+  for _ in 0..64 { _ = village.deliver() }
+  expect village.driver.home(id).totals.delivered == 64 and village.card.received(id) == 64
 }
 
 test "a home that's out of reach leaves most of the air to one that works" {
-  var rig = Rig(each(0..5), 28.0)
-  dead = rig.driver.add_home()
-  rig.card.connect(dead, Link { snr_db: -20.0 })
-  while rig.driver.enqueue(dead, 1500) is not none {}
-  _ = rig.run(28.0, 3000)
-  expect rig.run(28.0, 3000) > 0.7 * ideal(28.0)
+  var village = Village(each(0..5))
+  id = village.add(28.0)
+  dead = village.add_idle(-20.0)
+  while village.driver.enqueue(dead, 1500) is not none {}
+  _ = village.run(3)
+  expect village.run(3).mbits(id) > 0.7 * ideal(28.0)
 }
 
 data Spell { snr_db: u8, answer_loss: u8, size: FrameSize, frames_a_turn: u8, turns: u8 }
@@ -153,27 +124,29 @@ test "in any weather, the limits hold and every frame gets there" (
   spells: List<Spell>,
 ) {
   time_limit_us = 16_000 + 4 * u32(extra_us)
-  var rig = Rig(seed, 0.0, Settings { window, time_limit_us, probe_percent })
-  var queued = 0, delivered = 0
+  var village = Village(seed), queued = 0, delivered = 0
+  id = village.add_idle(0.0, Settings { window, time_limit_us, probe_percent })
   for spell in spells {
     link = Link { snr_db: F64(spell.snr_db % 32), answer_loss: F64(spell.answer_loss) / 255.0 }
-    rig.card.set_link(rig.home, link)
+    village.card.set_link(id, link)
     for _ in 0..spell.turns {
       for _ in 0..spell.frames_a_turn {
-        if rig.driver.enqueue(rig.home, spell.size) is none { break }
+        if village.driver.enqueue(id, spell.size) is none { break }
         queued += 1
       }
 
-      before = rig.card.elapsed_ns
-      delivered += rig.serve().count()
-      expect rig.card.elapsed_ns - before <= Int(time_limit_us) * 1000
-      home = rig.driver.home(rig.home)
+      before = village.card.elapsed_ns
+      delivered += village.deliver()
+      expect village.card.elapsed_ns - before <= Int(time_limit_us) * 1000
+      home = village.driver.home(id)
       expect home.probe_airtime_ns() * 100 <= home.totals.airtime_ns * probe_percent
-      expect rig.card.elapsed_ns <= home.totals.airtime_ns <= rig.card.elapsed_ns * 101 / 100
+      expect village.card.elapsed_ns
+        <= home.totals.airtime_ns
+        <= village.card.elapsed_ns * 101 / 100
     }
   }
 
-  rig.card.set_link(rig.home, Link { snr_db: 60.0, answer_loss: 0.0 })
-  for _ in 0..64 { delivered += rig.serve().count() }
-  expect delivered == queued and rig.card.received(rig.home) == queued
+  village.card.set_link(id, Link { snr_db: 60.0, answer_loss: 0.0 })
+  for _ in 0..64 { delivered += village.deliver() }
+  expect delivered == queued and village.card.received(id) == queued
 }
