@@ -1,5 +1,8 @@
 // What the tests of several modules share.
-import ratepicker { Card, Driver, FrameSize, HomeId, Report, Settings, Turn, Weight, WindowSize }
+import ratepicker {
+  Burst, BurstIds, Card, Driver, FrameSize, Home, HomeId, Report, Settings, Turn, Weight,
+  WindowSize,
+}
 import ratepicker/simulated { Link, SimulatedCard }
 
 // The report that a burst's first try was answered with this bitmap.
@@ -112,3 +115,26 @@ pub fn Stretch.percent(self, id: HomeId) -> F64 {
 }
 
 pub fn Stretch.mbits(self, id: HomeId) -> F64 { F64(@of(id).bytes * 8) * 1000.0 / F64(@elapsed_ns) }
+
+// One home without a Driver, on the simulated card.
+pub data Lone { card: SimulatedCard, id: HomeId, home: Home = Home(), ids: BurstIds = BurstIds() }
+
+pub fn Lone.new(seed: Int, link: Link, window: WindowSize = 64) -> Lone {
+  var lone = Lone { card: SimulatedCard(seed), id: HomeId(0), home: Home(Settings { window }) }
+  lone.card.connect(lone.id, link, window)
+  lone
+}
+
+pub fn Lone.start(edit self) -> Burst { @home.start_burst(edit @ids) else panic("it has a frame") }
+
+pub fn Lone.transmit(edit self, burst: Burst) -> Report {
+  with Card = edit @card { Card.transmit(@id, burst) }
+}
+
+// Queues a frame and sends one burst. Returns the frames that this delivered.
+pub fn Lone.send_frame(edit self) -> List<Int> {
+  _ = @home.enqueue(1500)
+  burst = @start()
+  report = @transmit(burst)
+  @home.finish_burst(report).numbers().list()
+}
