@@ -4,7 +4,7 @@ The rate control and retransmission of a wireless card driver, as a Stet package
 ## Using it
 Add it to your project with `stet add DIR village/ratepicker`, where DIR is this folder.
 
-```stet
+```stet example=driver
 import village/ratepicker { Card, Driver, Settings }
 import village/ratepicker/simulated { Link, SimulatedCard }
 
@@ -33,7 +33,7 @@ A card has one Driver for its whole life, and a program that copies a Driver doe
 
 If the card reports by interrupt or has to wait, or you have your own scheduler, leave out the Driver and keep a `Home` for each neighbor: call `enqueue`, `start_burst`, and then `finish_burst` or `cancel_burst`. A report names its burst only by id, so **make one `BurstIds` for the card**, and keep it for as long as the card, even when you replace a Home. No burst can start without one, and it can't be copied.
 
-```stet
+```stet example=interrupts
 import village/ratepicker { BurstIds, Home, Report }
 
 fn main() {
@@ -76,7 +76,7 @@ This prints `refused: the report isn't about the burst that's in flight`, and th
 ## Taking a home's window
 A home's radio announces its window when it joins or rejoins, and may announce a new one while it stays connected. **Pass every announcement through `announced_window`,** which is safe with any whole number. One above 64 counts as 64. One below 1 is refused, and you get none. So each of these three functions then returns none, and changes nothing.
 
-```stet
+```stet example=announcements
 import village/ratepicker { Card, Driver, Frames, HomeId, Settings, WindowSize, announced_window }
 import village/ratepicker/simulated { Link, SimulatedCard }
 
@@ -128,7 +128,7 @@ Without a Driver, call `Home(settings)` and `home.set_window(window)`. You may s
 ## How it shares the air
 A Driver gives busy homes airtime in proportion to their weights, whatever their speeds, frame sizes, windows and time limits. A weight is a whole number from 1 to 16, and 1 by default.
 
-```stet
+```stet example=weights
 import village/ratepicker { Driver, Settings }
 
 fn main() {
@@ -154,7 +154,7 @@ NOTES.md has the exact rules.
 ## Trying faults on the simulated card
 A frame counts as acknowledged only once a report that names it is accepted. So after a timeout it's sent again, even if it arrived. The simulated card takes each report as accepted, unless you call `discard_report` before that home's next burst. Its receiver then keeps those frames, and it still catches a resend of any that an earlier report acknowledged.
 
-```stet
+```stet example=timeout
 import village/ratepicker { Burst, BurstIds, Card, Home, HomeId, Report }
 import village/ratepicker/simulated { Link, SimulatedCard }
 

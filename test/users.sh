@@ -8,12 +8,12 @@ cd "$project"
 cp "$package/package.stet" .
 stet add "$package" village/ratepicker
 
-# Prints the README's Nth program.
+# example NAME: prints the program that README.md marks with example=NAME.
 example() {
-  awk -v n="$1" '/^```/ { on = ($0 == "```stet" && ++seen == n); next } on' "$package/README.md"
+  awk -v mark="example=$1" '/^```/ { on = ($2 == mark); next } on' "$package/README.md"
 }
 
-# prints N OUTPUT
+# prints NAME OUTPUT
 prints() {
   example "$1" >main.stet
   stet run main.stet >printed
@@ -24,7 +24,7 @@ prints() {
   if grep WindowSize said; then exit 1; fi
 }
 
-# refused N EDIT ERROR: the Nth program doesn't compile after this edit.
+# refused NAME EDIT ERROR: the example doesn't compile after this edit.
 refused() {
   example "$1" | sed "$2" >main.stet
   if stet check main.stet >said 2>&1 || ! grep -q "error: $3" said; then
@@ -34,7 +34,7 @@ refused() {
   fi
 }
 
-# stops N EDIT WHY: after this edit, the Nth program builds, and then panics for this reason.
+# stops NAME EDIT WHY: after this edit, the example builds, and then panics for this reason.
 stops() {
   example "$1" | sed "$2" >main.stet
   if stet run main.stet >said 2>&1 || ! grep -q "$3" said; then
@@ -44,28 +44,28 @@ stops() {
   fi
 }
 
-prints 1 "5000 frames delivered, now at 39000 kbit/s"
-prints 2 "refused: the report isn't about the burst that's in flight
+prints driver "5000 frames delivered, now at 39000 kbit/s"
+prints interrupts "refused: the report isn't about the burst that's in flight
 the clinic got frames [0]"
-prints 3 "room for 0
+prints announcements "room for 0
 20 received, room for 4"
-prints 4 "clinic 4, house 2"
-prints 5 "delivered [1], 2 received"
+prints weights "clinic 4, house 2"
+prints timeout "delivered [1], 2 received"
 
 # The card still catches a resend of an earlier report's frame, or of any frame if it isn't told.
-stops 5 's/school, again)/school, first)/' resent_after_acknowledgment
-stops 5 '/discard_report/d' resent_after_acknowledgment
+stops timeout 's/school, again)/school, first)/' resent_after_acknowledgment
+stops timeout '/discard_report/d' resent_after_acknowledgment
 
 # No burst starts without the card's numbering, with a throwaway one, or with a copy of it.
-refused 2 's/start_burst(edit ids)/start_burst()/' arg-count
-refused 2 's/start_burst(edit ids)/start_burst(0)/' missing-edit
-refused 2 's/start_burst(edit ids)/start_burst(edit BurstIds())/' not-a-place
-refused 2 's/school = Home()/twin = ids, &/; /second =/s/edit ids/edit twin/' use-after-move
+refused interrupts 's/start_burst(edit ids)/start_burst()/' arg-count
+refused interrupts 's/start_burst(edit ids)/start_burst(0)/' missing-edit
+refused interrupts 's/start_burst(edit ids)/start_burst(edit BurstIds())/' not-a-place
+refused interrupts 's/school = Home()/twin = ids, &/; /second =/s/edit ids/edit twin/' use-after-move
 
 # A Driver can't be saved and gone back to, since it would give out the same ids again.
-refused 1 's/^  loop {/  saved = driver\n&/; s/^  home = /  driver = saved\n&/' borrow-conflict
-refused 1 's/^  loop {/  saved = [driver]\n&/' use-after-move
-refused 1 's/^  loop {/  saved = copy driver\n&/' unmet-trait
+refused driver 's/^  loop {/  saved = driver\n&/; s/^  home = /  driver = saved\n&/' borrow-conflict
+refused driver 's/^  loop {/  saved = [driver]\n&/' use-after-move
+refused driver 's/^  loop {/  saved = copy driver\n&/' unmet-trait
 
 # One of its homes can still be copied, to keep its statistics.
 cat >main.stet <<'END'
@@ -85,7 +85,7 @@ fn main() {
 END
 test "$(stet run main.stet)" = "false 0 1"
 
-# The third example's ways of taking an announcement are safe with numbers that come at run time.
-example 3 >main.stet
+# README.md's ways of taking an announcement are safe with numbers that come at run time.
+example announcements >main.stet
 cp "$package/test/announcements.tests.in" main.tests
 stet test main.tests
