@@ -57,6 +57,27 @@ test "a fault names the home whose report was refused" {
   }
 }
 
+test "a fault gives the first thing that's wrong with a report, in words" {
+  var driver = Driver()
+  _ = driver.home_with(0)
+  id = driver.home_with(1)
+  cases = [
+    (7, u8(3), "the report isn't about the burst that's in flight"),
+    (1, 3, "the report has more attempts than the retry chain allowed"),
+    (2, 1, "the report acknowledges a frame that wasn't sent"),
+  ]
+  for (burst_id, tries, why) in cases {
+    Card.transmit.answer_next(Report { burst_id, attempts: [tries, 0, 0, 0], arrived: 0b11 })
+    expect driver.serve_next() fails fault
+      and "{fault}" == "the card misreported a burst to home 1: {why}"
+  }
+
+  expect Card.transmit.calls.map(call => call.args.burst.id) == [0, 1, 2]
+  expect driver.home(id).missing().numbers().list() == [0]
+  expect driver.home(id).totals
+    == Totals { bursts: 3, delivered: 0, resent: 2, unanswered_run: 0, airtime_ns: 0 }
+}
+
 fn repeat_first_report() {
   Card.transmit.answer_next(Card.transmit.calls[0].result else panic("the card has reported"))
 }
@@ -156,13 +177,18 @@ test "a home keeps its place in the order of turns when its window is set" {
   expect driver.drain() == [0, 2, 3, 0, 3, 0]
 }
 
-// Never hears from home 0, and delivers the oldest frame of each burst to any other.
-type DeadLinkCard {}
+// Never hears from home 0, and delivers the oldest frame of each burst to any other, unless it's
+// stuck and makes no tries for those.
+type DeadLinkCard { are_others_stuck: Bool = false }
 
 DeadLinkCard is Card {
   fn transmit(self, home: HomeId, burst: Burst) -> Report {
     if Int(home) == 0 {
       return Report { burst_id: burst.id, attempts: [2, 1, 1, 1], arrived: 0 }
+    }
+
+    if @are_others_stuck {
+      return Report { burst_id: burst.id, attempts: [0; 4], arrived: 0 }
     }
 
     first_arrived(burst.id)
@@ -192,6 +218,25 @@ test "a silent home gets a tenth of the air" {
   silent_ns = driver.home(silent).totals.airtime_ns - before[0]
   other_ns = driver.home(other).totals.airtime_ns - before[1]
   expect (other_ns - 9 * silent_ns).abs() < 1_000_000
+}
+
+test "behind the longest bursts, a silent home has only the turns that it could save up for" {
+  var driver = Driver()
+  silent = driver.add_home()
+  _ = driver.enqueue(silent, 1)
+  for _ in 0..4 {
+    _ = with Card = DeadLinkCard {} { driver.serve_next() }
+  }
+
+  stuck = driver.add_home(Settings { time_limit_us: 1_000_000 })
+  while driver.enqueue(stuck, 2304) is not none {}
+  var order = ""
+  for _ in 0..34 {
+    turn = with Card = DeadLinkCard { are_others_stuck: true } { driver.serve_next() }
+    order.add_int(Int(turn?.home else panic("both homes have frames")))
+  }
+
+  expect order == "1" + "00000000001".repeat(3)
 }
 
 test "a silent home stays silent when its window is set" {

@@ -164,6 +164,33 @@ test "discarding one home's report leaves another's standing, and needs no repor
   expect lone.catches(0) and lone.card.received(other) == 0
 }
 
+test "connecting a home again empties its receiver, and leaves no report to discard" {
+  var lone = Lone(1, perfect)
+  expect lone.send_frame() == [0] and lone.send_frame() == [1]
+  lone.card.connect(lone.id, perfect)
+  lone.card.discard_report(lone.id)
+  expect lone.card.received(lone.id) == 0 and lone.card.elapsed_ns == 4_390_768
+
+  lone.home = Home()
+  expect lone.send_frame() == [0] and lone.card.received(lone.id) == 1
+}
+
+test "the card times each try by its own formula, which a home's airtime rounds up" {
+  var village = Village(1)
+  id = village.add_idle(60.0)
+  village.card.set_link(id, perfect)
+  _ = village.driver.enqueue(id, 1500)
+  _ = village.serve()
+  expect village.card.elapsed_ns == 2_195_384
+  expect village.driver.home(id).totals.airtime_ns == 2_195_740
+
+  village.card.set_link(id, Link { ..perfect, snr_db: -1.0 })
+  _ = village.driver.enqueue(id, 1500)
+  _ = village.serve()
+  expect village.card.elapsed_ns == 13_172_304
+  expect village.driver.home(id).totals.airtime_ns == 13_174_440
+}
+
 // Each burst has a new frame if there's room, on a link that may lose frames or answers.
 data Exchange { snr_db: u8, answer_loss: u8, is_accepted: Bool, extra_timeouts: u8 }
 

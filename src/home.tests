@@ -216,6 +216,21 @@ test "a probe is a short burst with one try at a new speed, and a success is put
   expect home.best_rate() == :mcs1
 }
 
+test "a canceled probe is counted once and stays paid for, but judges no speed" {
+  var home = Home()
+  expect home.first_probe(1500) is not none
+  home.cancel_burst()
+  home.cancel_burst()
+  expect home.totals.bursts == 10 and home.totals.delivered == 45
+  expect home.totals.airtime_ns == 88_008_300
+  expect home.probes() == 1 and home.probe_airtime_ns() == 4_094_560
+  expect home.estimate(:mcs1).sent == 0
+
+  next = home.started()
+  expect not next.is_probe and next.frames.numbers().list() == [45, 46, 47, 48, 49]
+  expect next.chain.stages[0].rate == :mcs0 and home.totals.resent == 4
+}
+
 test "a probe keeps to a window that has shrunk" {
   var home = Home()
   for _ in 0..9 {

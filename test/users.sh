@@ -56,6 +56,17 @@ prints timeout "delivered [1], 2 received"
 stops timeout 's/school, again)/school, first)/' resent_after_acknowledgment
 stops timeout '/discard_report/d' resent_after_acknowledgment
 
+# Each of the card's calls stops the program if it's for a home that isn't connected.
+for call in \
+  'card.set_link(stranger, Link { snr_db: 9.0 })' \
+  'card.set_window(stranger, 4)' \
+  'card.discard_report(stranger)' \
+  '_ = card.received(stranger)' \
+  '_ = send(edit card, stranger, first)'
+do
+  stops timeout "s/^  first = .*/&\n  stranger = HomeId(1)\n  $call/" "that home isn't connected"
+done
+
 # No burst starts without the card's numbering, with a throwaway one, or with a copy of it.
 refused interrupts 's/start_burst(edit ids)/start_burst()/' arg-count
 refused interrupts 's/start_burst(edit ids)/start_burst(0)/' missing-edit

@@ -22,6 +22,20 @@ fn ideal(snr_db: F64) -> F64 {
   best
 }
 
+test "the run in README.md's first example has these exact totals" {
+  var village = Village(1), queued = 0
+  id = village.add_idle(19.0, Settings { window: 32 })
+  loop {
+    while queued < 5000 and village.driver.enqueue(id, 1500) is not none { queued += 1 }
+    if village.try_serve() is none { break }
+  }
+
+  home = village.driver.home(id)
+  expect home.totals.bursts == 442 and home.totals.delivered == 5000 and home.totals.resent == 52
+  expect home.totals.airtime_ns == 1_969_539_740 and village.card.elapsed_ns == 1_962_678_834
+  expect home.probes() == 56 and home.probe_airtime_ns() == 97_939_520
+}
+
 test "on a steady link it delivers over 70% of the ideal" {
   snr_db = F64(each(4..=28))
   var village = Village(each(1, 2))
