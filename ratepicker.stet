@@ -289,7 +289,7 @@ pub fn Driver.serve_next(edit self) -> Turn? fails CardFault uses Card {
     if succeeds {
       result is some(turn)
         and turn.home == id
-        and homes.delivers(
+        and bursts.delivers(
           report,
           turn.delivered,
           (old self).home(id).missing(),
@@ -308,7 +308,7 @@ pub fn Driver.serve_next(edit self) -> Turn? fails CardFault uses Card {
   // A speed that wasn't tried is neither credited nor blamed, and nor is any after a fault.
   claim every Card.transmit(id, burst) returned report {
     every rate: Rate {
-      if fails or not homes.was_tried_at(rate, burst, report) {
+      if fails or not bursts.was_tried_at(rate, burst, report) {
         @home(id).estimate(rate) == (old self).home(id).estimate(rate)
       }
     }
@@ -371,7 +371,7 @@ pub fn Driver.serve_next(edit self) -> Turn? fails CardFault uses Card {
     fail CardFault { home: id, reason }
   }
 
-  cost_ns = if homes.was_tried(report) { burst.airtime_ns(report) } else { worst_case_ns }
+  cost_ns = if bursts.was_tried(report) { burst.airtime_ns(report) } else { worst_case_ns }
   @scheduler.end_turn(Int(id), cost_ns, standing_of(slot.home))
   Turn { home: id, delivered }
 }

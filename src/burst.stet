@@ -1,5 +1,5 @@
-// What the driver hands to the card, and what the card hands back.
-import ./rates { BurstBytes, Chain, FrameSize, framing_bytes, max_frames }
+// What the driver hands to the card, what the card hands back, and what that report means.
+import ./rates { BurstBytes, Chain, FrameSize, Rate, framing_bytes, max_frames }
 import ./window { Frames }
 
 pub data Burst {
@@ -9,6 +9,11 @@ pub data Burst {
   bytes: BurstBytes,
   chain: Chain,
   is_probe: Bool = false,  // Whether the chain's first stage is an experiment.
+}
+
+// The length on the air of one of the burst's frames, including its framing.
+pub fn Burst.frame_bytes(self, number: Int) -> Int {
+  Int(@sizes[number.floor_mod(max_frames)]) + framing_bytes
 }
 
 // The card sends the whole burst on each try, and stops when the home answers with a bitmap. So
@@ -32,17 +37,24 @@ pub BadReport is Shown {
   }
 }
 
-// The report is about this burst, and keeps to its chain and its frames.
-pub spec fn Burst.matches(self, report: Report) -> Bool {
-  report.burst_id == @id
-    and (every index in 0..4 { report.attempts[index] <= @chain.stages[index].tries })
-    and report.attempts[0] > 0
-    and (report.arrived & ~@frames.bits) == 0
-}
+pub fn was_tried(report: Report) -> Bool { report.attempts != [0; 4] }
 
-// The length on the air of one of the burst's frames, including its framing.
-pub fn Burst.frame_bytes(self, number: Int) -> Int {
-  Int(@sizes[number.floor_mod(max_frames)]) + framing_bytes
+// Why the report can't be true, if it can't. No frame from sent_end on has been in a burst yet.
+internal fn Burst.report_fault(self, report: Report, sent_end: Size) -> BadReport? {
+  claim (result is none)
+    == (report.burst_id == @id
+      and (every index in 0..4 { report.attempts[index] <= @chain.stages[index].tries })
+      and (report.arrived == 0
+        or (was_tried(report) and @frames.first + report.arrived.bit_width() <= sent_end)))
+
+  if report.burst_id != @id { return :not_in_flight }
+  for index, stage in @chain.stages {
+    if report.attempts[index] > stage.tries { return :too_many_attempts }
+  }
+
+  if report.arrived == 0 { return none }
+  is_sent = was_tried(report) and @frames.first + report.arrived.bit_width() <= sent_end
+  if is_sent { none } else { :arrived_without_being_sent }
 }
 
 // How long the burst held the air.
@@ -67,3 +79,36 @@ pub fn Burst.airtime_ns(self, report: Report) -> Int {
 // How many of the burst's own frames arrived. A bitmap can have others too, from an earlier burst
 // whose answer was lost, and those say nothing about this burst's speeds.
 pub fn Burst.arrivals(self, report: Report) -> Int { (@frames.bits & report.arrived).count_ones() }
+
+// The length of the burst's own frames that arrived. It visits just the lost ones, usually few.
+internal fn Burst.arrived_bytes(self, report: Report) -> Int {
+  lost = Frames { ..@frames, bits: @frames.bits & ~report.arrived }
+  var bytes = @bytes
+  for number in lost.numbers() { bytes -= @frame_bytes(number) }
+  bytes
+}
+
+// The report is about this burst, and keeps to its chain and its frames.
+pub spec fn Burst.matches(self, report: Report) -> Bool {
+  report.burst_id == @id
+    and (every index in 0..4 { report.attempts[index] <= @chain.stages[index].tries })
+    and report.attempts[0] > 0
+    and (report.arrived & ~@frames.bits) == 0
+}
+
+pub spec fn was_tried_at(rate: Rate, burst: Burst, report: Report) -> Bool {
+  any index in 0..4 {
+    burst.chain.stages[index].rate == rate and report.attempts[index] > 0
+  }
+}
+
+// Just the missing frames that are in the report's bitmap left the queue, and were delivered.
+pub spec fn delivers(report: Report, delivered: Frames, before: Frames, after: Frames) -> Bool {
+  opaque
+
+  reported = Frames { first: before.first, bits: report.arrived }
+  every number: Int {
+    after.has(number) == (before.has(number) and not reported.has(number))
+      and delivered.has(number) == (before.has(number) and reported.has(number))
+  }
+}

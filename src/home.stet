@@ -1,6 +1,7 @@
 // The driver's state for one neighbor. It builds each burst, and learns from the card's report.
-import ./burst { BadReport, Burst, Report }
-import ./learner { Estimate, Learner, Outcome }
+import ./burst { BadReport, Burst, Report, delivers, was_tried, was_tried_at }
+import ./judging { is_judged_by, learn }
+import ./learner { Estimate, Learner }
 import ./prober { Percent, Prober, probe_frames }
 import ./rates {
   Airtime, Chain, FrameSize, Rate, Stage, any_frame_fits, capacity_is_exact, max_frames,
@@ -377,7 +378,7 @@ pub fn Home.finish_burst(edit self, report: Report) -> Frames fails BadReport {
     report.arrived.bit_width() <= burst.frames.bits.bit_width()
   } by bits
 
-  if report_fault(burst, report, @sent_end) is some(fault) { fail fault }
+  if burst.report_fault(report, @sent_end) is some(fault) { fail fault }
 
   learn(edit @learner, burst, report, @totals.airtime_ns)
   airtime_ns = burst.airtime_ns(report)
@@ -413,122 +414,4 @@ pub fn after_turn(take home: Home, ids: BurstIds, report: Report) -> Home {
   _ = home.start_burst(edit stand_in)
   _ = home.finish_burst(report) catch _ { home.cancel_burst() }
   home
-}
-
-pub fn was_tried(report: Report) -> Bool { report.attempts != [0; 4] }
-
-// Just the missing frames that are in the report's bitmap left the queue, and were delivered.
-pub spec fn delivers(report: Report, delivered: Frames, before: Frames, after: Frames) -> Bool {
-  opaque
-
-  reported = Frames { first: before.first, bits: report.arrived }
-  every number: Int {
-    after.has(number) == (before.has(number) and not reported.has(number))
-      and delivered.has(number) == (before.has(number) and reported.has(number))
-  }
-}
-
-pub spec fn was_tried_at(rate: Rate, burst: Burst, report: Report) -> Bool {
-  any index in 0..4 {
-    burst.chain.stages[index].rate == rate and report.attempts[index] > 0
-  }
-}
-
-// Each speed is blamed for the whole burst on each of its tries, and only the speed of the last try
-// is credited, with the burst's own frames that arrived.
-spec fn is_judged_by(
-  rate: Rate,
-  burst: Burst,
-  report: Report,
-  before: Estimate,
-  after: Estimate,
-) -> Bool {
-  after.sent == before.sent + blame(rate, burst, report, 4)
-    and after.arrived == before.arrived + credit(rate, burst, report, 4)
-}
-
-// This and credit count just the first few stages, so that they can follow a loop over them.
-spec fn blame(rate: Rate, burst: Burst, report: Report, stages: Int) -> Int {
-  var frames = 0
-  for index in 0..4 {
-    if index < stages and burst.chain.stages[index].rate == rate {
-      frames += report.attempts[index] * burst.frames.bits.count_ones()
-    }
-  }
-
-  frames
-}
-
-spec fn credit(rate: Rate, burst: Burst, report: Report, stages: Int) -> Int {
-  had_last_try = any index in 0..4 {
-    index < stages
-      and burst.chain.stages[index].rate == rate
-      and report.attempts[index] > 0
-      and every later in 0..4 { later <= index or report.attempts[later] == 0 }
-  }
-
-  if had_last_try { (burst.frames.bits & report.arrived).count_ones() } else { 0 }
-}
-
-fn report_fault(burst: Burst, report: Report, sent_end: Size) -> BadReport? {
-  claim (result is none)
-    == (report.burst_id == burst.id
-      and (every index in 0..4 { report.attempts[index] <= burst.chain.stages[index].tries })
-      and (report.arrived == 0
-        or (was_tried(report) and burst.frames.first + report.arrived.bit_width() <= sent_end)))
-
-  if report.burst_id != burst.id { return :not_in_flight }
-  for index, stage in burst.chain.stages {
-    if report.attempts[index] > stage.tries { return :too_many_attempts }
-  }
-
-  if report.arrived == 0 { return none }
-  is_sent = was_tried(report) and burst.frames.first + report.arrived.bit_width() <= sent_end
-  if is_sent { none } else { :arrived_without_being_sent }
-}
-
-// Each try is blamed for the whole burst, except that the last is credited with what arrived.
-fn learn(edit learner: Learner, burst: Burst, report: Report, start_ns: Airtime) {
-  claim every rate: Rate {
-    is_judged_by(rate, burst, report, (old learner).estimate(rate), learner.estimate(rate))
-  }
-
-  claim every rate: Rate {
-    if not was_tried_at(rate, burst, report) {
-      learner.estimate(rate) == (old learner).estimate(rate)
-    }
-  }
-
-  last = report.attempts.find_last_where(attempts => attempts > 0) else return
-  count = burst.frames.count()
-  var now_ns = start_ns
-  for index, stage in burst.chain.stages {
-    invariant every rate: Rate {
-      learner.estimate(rate).sent
-          == (old learner).estimate(rate).sent + blame(rate, burst, report, index)
-        and learner.estimate(rate).arrived
-          == (old learner).estimate(rate).arrived + credit(rate, burst, report, index)
-    }
-
-    attempts = Int(report.attempts[index])
-    if attempts == 0 { continue }
-    outcome = Outcome {
-      sent: attempts * count,
-      arrived: if index == last { burst.arrivals(report) } else { 0 },
-      sent_bytes: attempts * burst.bytes,
-      arrived_bytes: if index == last { arrived_bytes(burst, report) } else { 0 },
-    }
-
-    end_ns = now_ns + attempts * stage.rate.airtime_ns(burst.bytes)
-    learner.record(stage.rate, outcome, now_ns, end_ns)
-    now_ns = end_ns
-  }
-}
-
-// The length of the burst's own frames that arrived. It visits just the lost ones, usually few.
-fn arrived_bytes(burst: Burst, report: Report) -> Int {
-  lost = Frames { ..burst.frames, bits: burst.frames.bits & ~report.arrived }
-  var bytes = burst.bytes
-  for number in lost.numbers() { bytes -= burst.frame_bytes(number) }
-  bytes
 }
