@@ -14,7 +14,9 @@ import ./src/burst as bursts
 import ./src/home as homes
 import ./src/learner
 import ./src/line { Line }
+import ./src/numbering
 import ./src/prober
+import ./src/proofs/direct { after_turn, with_window }
 import ./src/rates
 import ./src/scheduler { Scheduler, Standing, is_less }
 import ./src/window
@@ -28,7 +30,7 @@ pub type BurstBytes = rates.BurstBytes
 pub type Chance = learner.Chance
 
 pub type Home = homes.Home
-pub type BurstIds = homes.BurstIds
+pub type BurstIds = numbering.BurstIds
 pub type Settings = homes.Settings
 pub type Totals = homes.Totals
 pub type TimeLimit = homes.TimeLimit
@@ -276,7 +278,7 @@ pub fn Driver.serve_next(edit self) -> Turn? fails CardFault uses Card {
 
   // The home that's served hears the card's report, and no other changes.
   claim every Card.transmit(id, _) returned report {
-    identical(@home(id), homes.after_turn((old self).home(id), old @ids, report))
+    identical(@home(id), after_turn((old self).home(id), old @ids, report))
       and @changed_only(old self, id)
   }
 
@@ -421,10 +423,4 @@ spec fn may_go_on_air(burst: Burst, home: Home) -> Bool {
     and burst.bytes == home.length_of(burst.frames)
     and burst.chain.worst_case_ns(burst.bytes) <= Int(home.settings.time_limit_us) * 1000
     and burst.chain.stages[3].rate == :mcs0
-}
-
-// What a new window makes of a Home that's used directly. Only claims call this.
-fn with_window(take home: Home, window: WindowSize) -> Home {
-  home.set_window(window)
-  home
 }

@@ -2,6 +2,7 @@
 import ./burst { BadReport, Burst, Report, delivers, was_tried, was_tried_at }
 import ./judging { is_judged_by, learn }
 import ./learner { Estimate, Learner }
+import ./numbering { BurstIds }
 import ./prober { Percent, Prober, probe_frames }
 import ./rates {
   Airtime, Chain, FrameSize, Rate, Stage, any_frame_fits, capacity_is_exact, max_frames,
@@ -25,17 +26,6 @@ pub data Totals {
   airtime_ns: Airtime = 0,
 }
 
-// A card's one numbering of its bursts, which all of its Homes draw on. Keep it for as long as the
-// card, since a report names its burst only by id. It's unique, as a copy would repeat its ids.
-pub unique type BurstIds { next: Size }
-
-// A numbering can't be made from a number. So whatever starts bursts has to hold the numbering
-// itself, and then can't be copied either.
-pub fn BurstIds.new() -> BurstIds { BurstIds { next: 0 } }
-
-// Every id that it has given is lower than this.
-pub spec fn BurstIds.next_id(self) -> Int { @next }
-
 pub type Home {
   pub readonly settings: Settings,
   pub readonly totals: Totals = Totals {},
@@ -43,8 +33,11 @@ pub type Home {
   window: Window,
   learner: Learner = Learner(),
   prober: Prober,
-  sent_end: Size = 0,       // Every frame before this one has been in a burst, and no other has.
-  next_burst_id: Size = 0,  // Every burst so far has had a lower id.
+  sent_end: Size = 0,  // Every frame before this one has been in a burst, and no other has.
+
+  // All of this Home's bursts have had lower ids. It's never ahead of the card's numbering, unless
+  // the caller wrongly makes a second one. Even then, it keeps this Home from repeating an id.
+  id_floor: Size = 0,
 }
   claim @window.size == @settings.window and @prober.share == @settings.probe_percent
   claim if @in_flight is some(burst) {
@@ -66,8 +59,8 @@ pub type Home {
   claim if @in_flight is some(burst) { @fits_time_limit(burst) }
 
   // No two bursts share an id, so a late report can't pass for the one on a newer burst.
-  claim if @in_flight is some(burst) { burst.id + 1 == @next_burst_id }
-  claim every pub method except [start_burst] { @next_burst_id == old @next_burst_id }
+  claim if @in_flight is some(burst) { burst.id + 1 == @id_floor }
+  claim every pub method except [start_burst] { @id_floor == old @id_floor }
 
   // A burst is counted when it's finished or canceled.
   claim every pub method {
@@ -190,10 +183,11 @@ pub fn Home.start_burst(edit self, edit ids: BurstIds) -> Burst? {
   claim if result is some(burst) { @in_flight == burst and burst.frames.has(@missing().first) }
 
   // Its id is higher than any that the card's numbering has given, or that this Home has used.
+  claim never uses BurstIds.stand_in
   claim if result is some(burst) {
-    burst.id == max(old ids.next, old @next_burst_id) and ids.next == burst.id + 1
+    burst.id == max((old ids).next_id(), old @id_floor) and ids.next_id() == burst.id + 1
   } else {
-    @next_burst_id == old @next_burst_id and ids.next == old ids.next
+    @id_floor == old @id_floor and ids.next_id() == (old ids).next_id()
   }
 
   // It sends only missing frames, and none of them is a whole window ahead of any other.
@@ -243,29 +237,27 @@ pub fn Home.start_burst(edit self, edit ids: BurstIds) -> Burst? {
 
   if @in_flight is not none or @window.is_empty() { return none }
 
-  @next_burst_id = max(@next_burst_id, ids.next)
+  id = ids.draw(@id_floor)
   chain = @learner.chain()
   burst = if @totals.unanswered_run > 0 {
     // A home that has gone quiet gets one frame at a time, to waste little of the others' air.
-    @fitted(chain, 1)
+    @fitted(id, chain, 1)
   } else {
-    @paid_probe(chain) else @fitted(chain, max_frames)
+    @paid_probe(id, chain) else @fitted(id, chain, max_frames)
   }
 
   // A burst takes the oldest frames, so its new ones are all those from sent_end to its last.
   sent_end = max(@sent_end, burst.frames.first + burst.frames.bits.bit_width())
   @totals.resent += burst.frames.count() - (sent_end - @sent_end)
   @sent_end = sent_end
-  @next_burst_id += 1
-  ids.next = @next_burst_id
+  @id_floor = id + 1
   @in_flight = burst
   burst
 }
 
 // The burst is a run of the oldest missing frames, with none left out, and it keeps to the limit.
 spec fn Home.may_send(self, burst: Burst) -> Bool {
-  burst.id == @next_burst_id
-    and burst.frames.first == @window.start
+  burst.frames.first == @window.start
     and burst.frames.has(@window.start)
     and (burst.frames.bits & ~@missing().bits) == 0
     and @window.start + burst.frames.bits.bit_width() <= @window.end
@@ -285,30 +277,25 @@ spec fn Home.fits_time_limit(self, burst: Burst) -> Bool {
 }
 
 // The longest burst of up to max_count frames that keeps to the time limit with this chain.
-fn Home.fitted(self, chain: Chain, max_count: Int) -> Burst {
+fn Home.fitted(self, id: Size, chain: Chain, max_count: Int) -> Burst {
   proved require chain.tries() <= 5 and max_count > 0 and not @window.is_empty()
-  claim @may_send(result) and result.chain == chain and not result.is_probe
+  claim @may_send(result) and result.id == id and result.chain == chain and not result.is_probe
 
   limit_ns = Int(@settings.time_limit_us) * 1000
   chosen = @window.select(max_count, chain.capacity(limit_ns))
   proof any_frame_fits(chain, limit_ns)
   proof capacity_is_exact(chain, limit_ns, chosen.bytes)
-  Burst {
-    id: @next_burst_id,
-    frames: chosen.frames,
-    sizes: @window.sizes,
-    bytes: chosen.bytes,
-    chain,
-  }
+  Burst { id, frames: chosen.frames, sizes: @window.sizes, bytes: chosen.bytes, chain }
 }
 
 // A probe gets a single try, so its cost is known in advance. Then it falls back on the usual
 // chain.
-fn Home.paid_probe(edit self, usual: Chain) -> Burst? {
+fn Home.paid_probe(edit self, id: Size, usual: Chain) -> Burst? {
   proved require usual.tries() <= 5 and not @window.is_empty()
   claim identical(self, Home { ..old self, prober: @prober })
   claim if result is some(burst) {
     @may_send(burst)
+      and burst.id == id
       and burst.is_probe
       and burst.chain.stages[0].tries == 1
       and burst.chain.stages[1] == usual.stages[0]
@@ -319,7 +306,7 @@ fn Home.paid_probe(edit self, usual: Chain) -> Burst? {
 
   rate = try @prober.candidate(@learner, usual.stages[0].rate)
   chain = Chain(Stage { rate, tries: 1 }, usual.stages[0], usual.stages[1])
-  burst = Burst { ..@fitted(chain, probe_frames), is_probe: true }
+  burst = Burst { ..@fitted(id, chain, probe_frames), is_probe: true }
   if @prober.pay(rate, rate.airtime_ns(burst.bytes)) { burst } else { none }
 }
 
@@ -405,13 +392,4 @@ pub fn Home.cancel_burst(edit self) {
   if @in_flight is none { return }
   @totals.bursts += 1
   @in_flight = none
-}
-
-// What one burst makes of a Home that's used directly. Only claims call this. They can't move a
-// numbering on, so it uses a stand-in, whose burst never leaves this function.
-pub fn after_turn(take home: Home, ids: BurstIds, report: Report) -> Home {
-  var stand_in = BurstIds { next: ids.next }
-  _ = home.start_burst(edit stand_in)
-  _ = home.finish_burst(report) catch _ { home.cancel_burst() }
-  home
 }
