@@ -28,6 +28,13 @@ spec fn Sent.counted_ns(self, id: HomeId) -> Int {
   if id == @home { counted_ns(@burst, @report, @was_refused) } else { 0 }
 }
 
+// The silent homes pay for a burst that holds up a busy home, and save up nothing without a burst.
+spec fn Driver.has_charged_silent_homes(self, before: Driver, outcome: Sent?) -> Bool {
+  sent = outcome else return @scheduler.silent_credit_ns == before.scheduler.silent_credit_ns
+  not before.is_held_up_by(sent.home)
+    or @has_spent_silent_credit(before, sent.counted_ns(sent.home))
+}
+
 fn make_call(edit driver: Driver, call: Call) -> Sent? {
   claim terminates
   claim every id: HomeId {
@@ -42,13 +49,7 @@ fn make_call(edit driver: Driver, call: Call) -> Sent? {
     }
   }
 
-  claim if result is some(sent) {
-    if (old driver).is_held_up_by(sent.home) {
-      driver.has_spent_silent_credit(old driver, sent.counted_ns(sent.home))
-    }
-  } else {
-    driver.scheduler.silent_credit_ns == old driver.scheduler.silent_credit_ns
-  }
+  claim driver.has_charged_silent_homes(old driver, result)
 
   match call {
     :add_home(settings, weight) => _ = driver.add_home(settings, weight)
@@ -76,13 +77,7 @@ fn make_turn(edit driver: Driver, report: Report) -> Sent? {
     }
   }
 
-  claim if result is some(sent) {
-    if (old driver).is_held_up_by(sent.home) {
-      driver.has_spent_silent_credit(old driver, sent.counted_ns(sent.home))
-    }
-  } else {
-    driver.scheduler.silent_credit_ns == old driver.scheduler.silent_credit_ns
-  }
+  claim driver.has_charged_silent_homes(old driver, result)
 
   var card = WitnessCard { report }, was_refused = false
   with Card = edit card {

@@ -19,13 +19,15 @@ pub type Driver {
   scheduler: Scheduler = Scheduler(),
   ids: BurstIds = BurstIds(),  // The card's numbering of bursts, so a Driver can't be copied.
 }
-  // Not even a reset lets an id be used again.
-  claim every pub method { @ids.next_id() >= (old @ids).next_id() }
-
   // No home is stranded: each that has a frame is in line, and is free to start a burst.
   claim @scheduler.homes() == @slots.size
   claim every number, slot in @slots {
     slot.home.in_flight is none and @scheduler.standing(number) == standing_of(slot.home)
+  }
+
+  // It takes an answer or a reset to empty a queue, so an idle home is never silent.
+  claim every slot in @slots {
+    slot.home.missing().bits != 0 or slot.home.totals.unanswered_run == 0
   }
 
   // A home never owes more than one of its bursts could take, at the highest limit that it has had.
@@ -34,26 +36,24 @@ pub type Driver {
       and @scheduler.debt(number) <= Int(slot.highest_limit_us) * 1000
   }
 
+  // That highest limit never falls.
   claim every pub method {
     every number, slot in old @slots {
       @slots.get(number) is some(now) and now.highest_limit_us >= slot.highest_limit_us
     }
   }
 
-  // Only a turn changes what a home has saved up or owes.
-  claim every pub method except [serve_next] {
-    @scheduler.round == old @scheduler.round and every number in 0..old @slots.size {
-      @scheduler.balance(number) == (old @scheduler).balance(number)
-    }
-  }
+  // Not even a reset lets an id be used again.
+  claim every pub method { @ids.next_id() >= (old @ids).next_id() }
 
+  // Only a turn changes what's saved up or owed, and only its burst makes work for later turns.
   claim every pub method except [serve_next] {
-    @scheduler.silent_credit_ns == old @scheduler.silent_credit_ns
-  }
-
-  // It takes an answer or a reset to empty a queue, so an idle home is never silent.
-  claim every slot in @slots {
-    slot.home.missing().bits != 0 or slot.home.totals.unanswered_run == 0
+    @scheduler.round == old @scheduler.round
+      and @scheduler.silent_credit_ns == old @scheduler.silent_credit_ns
+      and @scheduler.backlog() <= (old @scheduler).backlog()
+      and every number in 0..old @slots.size {
+        @scheduler.balance(number) == (old @scheduler).balance(number)
+      }
   }
 
   // Only set_weight changes a weight.
@@ -81,9 +81,6 @@ pub type Driver {
 
   // Only a new home can lengthen another's wait. See gets_a_turn.
   claim every pub method except [add_home, serve_next] { @scheduler.delays_none(old @scheduler) }
-
-  // Only a burst makes work for later turns.
-  claim every pub method except [serve_next] { @scheduler.backlog() <= (old @scheduler).backlog() }
 
   // Only a turn or a reset takes a frame from a queue.
   claim every pub method except [reset_home, serve_next] {

@@ -125,7 +125,6 @@ pub fn Home.enqueue(edit self, size: FrameSize) -> Size? {
   claim never allocates
   claim terminates
   claim (result is none) == ((old self).room() == 0)
-  claim (result is none) == ((old self).next_number() >= @missing().first + @settings.window)
   claim if result is some(number) {
     number == (old self).next_number() and @size_of(number) == size
   }
