@@ -35,10 +35,12 @@ fn summary(name: Str, home: Home, best: Rate, before: Totals) -> Text {
   delivered = home.totals.delivered - before.delivered
   resent = home.totals.resent - before.resent
   probing = 100.0 * F64(home.probe_airtime_ns()) / F64(home.totals.airtime_ns)
-  is_silent = home.totals.unanswered_run >= 10
+
+  // The table waits for longer than the Driver's four unanswered bursts to call a home silent.
+  is_long_silent = home.totals.unanswered_run >= 10
   cells: List<Text> = [
-    if is_silent { "silent" } else { mbits(best) },
-    if is_silent { "-" } else { "{home.estimate(best).success_percent()}%" },
+    if is_long_silent { "silent" } else { mbits(best) },
+    if is_long_silent { "-" } else { "{home.estimate(best).success_percent()}%" },
     "{delivered}",
     "{resent}",
     "{probing.to_fixed(1)}%",

@@ -30,9 +30,8 @@ spec fn Sent.counted_ns(self, id: HomeId) -> Int {
 
 // The silent homes pay for a burst that holds up a busy home, and save up nothing without a burst.
 spec fn Driver.has_charged_silent_homes(self, before: Driver, outcome: Sent?) -> Bool {
-  sent = outcome else return @scheduler.silent_credit_ns == before.scheduler.silent_credit_ns
-  not before.is_held_up_by(sent.home)
-    or @has_spent_silent_credit(before, sent.counted_ns(sent.home))
+  sent = outcome else return @scheduler.busy_lead_ns == before.scheduler.busy_lead_ns
+  not before.is_held_up_by(sent.home) or @has_spent_busy_lead(before, sent.counted_ns(sent.home))
 }
 
 fn make_call(edit driver: Driver, call: Call) -> Sent? {
@@ -97,7 +96,7 @@ fn keeps_sharing(driver: Driver, id: HomeId, call: Call) -> Bool {
   }
 }
 
-// However long two homes are busy at every turn, aren't silent and keep their weights, they get
+// However long two homes are busy at every turn and keep their weights, they get
 // airtime in proportion to those weights. That's so from any state, and whatever else is called.
 internal fn shares_are_fair(
   edit driver: Driver,
@@ -182,17 +181,17 @@ spec fn Driver.allowance_ns(self, id: HomeId) -> Int {
   16_000_000 + min(Int(@slots[id].highest_limit_us) * 1000, 925_000_000)
 }
 
-// While a home that isn't silent is busy, the silent homes never hold the air for longer than 16 ms
-// and one more burst. That's so from any state, and whatever else is called.
+// While any home is busy, the silent homes never hold the air for longer than 16 ms and one more
+// burst. That's so from any state, and whatever else is called.
 internal fn silent_runs_are_short(edit driver: Driver, calls: [Call]) -> ProofOnly<Bool> {
   claim result
 
   spec var run_ns = 0      // How long the silent homes have now held up another.
   spec var longest_ns = 0  // The longest that they'd done so when they got one more burst.
   for call in calls {
-    // Each burst of a run uses up credit, which never starts above what pays for 16 ms.
+    // Each burst of a run uses up the lead, which never starts above what pays for 16 ms.
     invariant longest_ns < 16_000_000
-    invariant 9 * run_ns + driver.scheduler.silent_credit_ns <= 9 * 16_000_000
+    invariant 9 * run_ns + driver.scheduler.busy_lead_ns <= 9 * 16_000_000
 
     spec before = driver
     sent = make_call(edit driver, call) else continue

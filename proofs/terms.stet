@@ -7,16 +7,17 @@ spec fn counted_ns(burst: Burst, report: Report, was_refused: Bool) -> Int {
   if is_believed { burst.airtime_ns(report) } else { burst.chain.worst_case_ns(burst.bytes) }
 }
 
-// This home is silent, and a burst to it would hold up a busy home that isn't.
+// This home is silent, and a burst to it would hold up a busy one.
 spec fn Driver.is_held_up_by(self, id: HomeId) -> Bool {
   @slots.get(Int(id)) is some(served)
     and standing_of(served.home) == :silent
     and any slot in @slots { standing_of(slot.home) == :busy }
 }
 
-spec fn Driver.has_spent_silent_credit(self, before: Driver, spent_ns: Int) -> Bool {
-  before.scheduler.silent_credit_ns > 0
-    and @scheduler.silent_credit_ns == before.scheduler.silent_credit_ns - 9 * spent_ns
+// The silent homes were due a burst, and have paid for this one in full.
+spec fn Driver.has_spent_busy_lead(self, before: Driver, spent_ns: Int) -> Bool {
+  before.scheduler.busy_lead_ns > 0
+    and @scheduler.busy_lead_ns == before.scheduler.busy_lead_ns - 9 * spent_ns
 }
 
 // Every home is as it was.

@@ -49,7 +49,7 @@ pub type Driver {
   // Only a turn changes what's saved up or owed, and only its burst makes work for later turns.
   claim every pub method except [serve_next] {
     @scheduler.round == old @scheduler.round
-      and @scheduler.silent_credit_ns == old @scheduler.silent_credit_ns
+      and @scheduler.busy_lead_ns == old @scheduler.busy_lead_ns
       and @scheduler.backlog() <= (old @scheduler).backlog()
       and every number in 0..old @slots.size {
         @scheduler.balance(number) == (old @scheduler).balance(number)
@@ -234,7 +234,7 @@ pub fn Driver.serve_next(edit self) -> Turn? fails CardFault uses Card {
     }
   }
 
-  // Each home that's busy and isn't silent spends just what its own burst counts for.
+  // Each busy home spends just what its own burst counts for.
   claim every Card.transmit(id, burst) returned report {
     every number, slot in old @slots {
       if standing_of(slot.home) == :busy {
@@ -245,10 +245,10 @@ pub fn Driver.serve_next(edit self) -> Turn? fails CardFault uses Card {
     }
   }
 
-  // While another home is busy, the silent ones spend only what they've saved up.
+  // While a home is busy, the silent ones spend only what they've saved up.
   claim every Card.transmit(id, burst) returned report {
     if (old self).is_held_up_by(id) {
-      @has_spent_silent_credit(old self, counted_ns(burst, report, fails))
+      @has_spent_busy_lead(old self, counted_ns(burst, report, fails))
     }
   }
 

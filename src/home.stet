@@ -88,7 +88,7 @@ pub type Home {
   }
 
   // Probing keeps within its share at every moment, even with all that it has saved up.
-  claim @prober.spent_ns * 100 + @prober.credit <= @totals.airtime_ns * @settings.probe_percent
+  claim @prober.spent_ns * 100 + @prober.budget <= @totals.airtime_ns * @settings.probe_percent
   claim every pub method { @prober.spent_ns >= old @prober.spent_ns }
 
   claim every pub method except [set_window] { @settings == old @settings }
@@ -239,7 +239,7 @@ pub fn Home.start_burst(edit self, edit ids: BurstIds) -> Burst? {
   id = ids.draw(@id_floor)
   chain = @learner.chain()
   burst = if @totals.unanswered_run > 0 {
-    // A home that has gone quiet gets one frame at a time, to waste little of the others' air.
+    // Until the home answers again it gets one frame at a time, to waste little of the others' air.
     @fitted(id, chain, 1)
   } else {
     @paid_probe(id, chain) else @fitted(id, chain, max_frames)

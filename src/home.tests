@@ -83,7 +83,7 @@ test "a speed's counts are of frames, and its success is the share of bytes that
   expect home.started(edit ids).frames.numbers().list() == [0]
 }
 
-test "a quiet home gets one frame, and its answer can acknowledge the burst before" {
+test "after no answer a home gets one frame, and its answer can acknowledge the burst before" {
   var home = clear_sky(), ids = BurstIds()
   _ = home.started(edit ids)
   expect home.report([2, 1, 1, 1], 0) == []
@@ -255,7 +255,7 @@ test "a reported try earns exactly its share of probing time" {
   home.fill(1500)
   _ = home.started(edit ids)
   _ = home.report([1, 0, 0, 0], 1)
-  expect home.prober.credit == 7 * (300_000 + 5 * 1540 * 1231)
+  expect home.prober.budget == 7 * (300_000 + 5 * 1540 * 1231)
 }
 
 test "a share of 0 turns probing off" {

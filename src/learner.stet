@@ -9,13 +9,13 @@ pub type Chance = u32 where it <= certain
 const reliable = certain * 9 / 10
 
 // The past counts for at most this many frames in an average.
-const max_weight = 64
+const max_past_frames = 64
 
 // While a speed goes untried, its past counts for half as much after each such stretch of airtime.
 // That lets one or two small probes overturn what was learned before the weather changed.
 const half_life_ns = 100_000_000
 
-type Weight = u16 where it <= max_weight
+type PastFrames = u16 where it <= max_past_frames
 
 // The frames that one stage of a chain put on the air, counting each of up to 255 tries.
 pub type Trials = Int where 1 <= it <= 255 * max_frames
@@ -33,8 +33,8 @@ pub type Estimate {
   pub readonly success: Chance = 0,
 
   // The past counts in that average as this many frames, of this mean length.
-  weight: Weight = 0,
-  frame_bytes: u16 = 0,
+  past_frames: PastFrames = 0,
+  past_mean_bytes: u16 = 0,
   untried_since_ns: Airtime = 0,
 }
   claim @arrived <= @sent and (@success == 0 or @arrived > 0)
@@ -49,13 +49,13 @@ fn Estimate.record(edit self, outcome: Outcome, start_ns: Airtime, end_ns: Airti
   require @untried_since_ns <= start_ns <= end_ns
 
   half_lives = (start_ns - @untried_since_ns) / half_life_ns
-  past = if half_lives < 32 { Int(@weight) >> half_lives } else { 0 }
-  past_bytes = past * @frame_bytes
+  past = if half_lives < 32 { Int(@past_frames) >> half_lives } else { 0 }
+  past_bytes = past * @past_mean_bytes
   frames = past + outcome.sent
   bytes = past_bytes + outcome.sent_bytes
   @success = u32((Int(@success) * past_bytes + outcome.arrived_bytes * certain) / bytes)
-  @weight = u16(min(frames, max_weight))
-  @frame_bytes = u16(bytes / frames)
+  @past_frames = u16(min(frames, max_past_frames))
+  @past_mean_bytes = u16(bytes / frames)
   @untried_since_ns = end_ns
   @sent += outcome.sent
   @arrived += outcome.arrived

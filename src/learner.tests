@@ -54,14 +54,14 @@ test "old evidence gives way to one small probe" {
 }
 
 test "the average follows a plain one in floating point" (samples: List<(u8, u8, u8)>) {
-  var learner = Learner(), mean = 0.0, weight = 0, now_ms = 0
+  var learner = Learner(), mean = 0.0, past = 0, now_ms = 0
   for (arrived, lost, gap_ms) in samples {
     sent = Int(arrived) + Int(lost)
     if sent == 0 { continue }
     now_ms += gap_ms
-    for _ in 0..gap_ms / 100 { weight /= 2 }
-    mean = (mean * F64(weight) + F64(arrived)) / F64(weight + sent)
-    weight = min(weight + sent, 64)
+    for _ in 0..gap_ms / 100 { past /= 2 }
+    mean = (mean * F64(past) + F64(arrived)) / F64(past + sent)
+    past = min(past + sent, 64)
     learner.record(:mcs3, full_frames(sent, arrived), now_ms * 1_000_000, now_ms * 1_000_000)
 
     // Each update rounds down by under one unit, and keeps at most 64/65 of the earlier error.

@@ -7,13 +7,13 @@ part proofs/backlog, proofs/waiting
 import ./account { Account, Cost, Weight, max_balance_ns, quantum_ns }
 import ./line { Line }
 
-// The silent homes get one part of the air for every this many that the others get.
-const others_parts = 9
+// The silent homes get one part of the air for every this many that the busy ones get.
+const busy_parts = 9
 
 // Between them, they save up no more airtime of their own than an idle home does.
-const max_silent_credit_ns = others_parts * max_balance_ns
+const max_busy_lead_ns = busy_parts * max_balance_ns
 
-// A silent home has a frame too, but `busy` is for those that aren't silent.
+// A home that has a frame is either busy or silent, and never both.
 pub type Standing = idle | busy | silent
 
 // The homes that have frames to send are in lines, so idle ones add nothing to a turn's cost.
@@ -24,10 +24,12 @@ pub type Scheduler {
   this_round: Line = Line(),  // Homes that this round has yet to reach.
   next_round: Line = Line(),  // Homes that are in debt.
   silent: Line = Line(),
-  // How far the silent homes are behind their tenth, in the others' airtime.
-  pub readonly silent_credit_ns: Int = 0,
+
+  // How much more air the busy homes have had than their nine parts. While it's above zero, the
+  // silent homes are due a burst, and have saved up a ninth as much airtime of their own.
+  pub readonly busy_lead_ns: Int = 0,
 }
-  claim @silent_credit_ns <= 9 * 16_000_000
+  claim @busy_lead_ns <= 9 * 16_000_000
   claim @light.homes() == @homes() and @silent.homes() == @homes()
   claim @this_round.homes() == @homes() and @next_round.homes() == @homes()
   claim every account in @accounts { account.as_of <= @round }
@@ -72,7 +74,7 @@ pub spec fn Scheduler.moved_only(self, before: Scheduler, home: Size) -> Bool {
 // No round has passed, and nobody has paid for anything.
 pub spec fn Scheduler.has_books_of(self, before: Scheduler) -> Bool {
   @round == before.round
-    and @silent_credit_ns == before.silent_credit_ns
+    and @busy_lead_ns == before.busy_lead_ns
     and identical(@accounts, before.accounts)
 }
 
@@ -104,7 +106,7 @@ pub fn Scheduler.add_home(edit self, weight: Weight) {
   claim @homes() == added + 1 and @standing(added) == :idle and @weight(added) == weight
   claim @balance(added) == 16_000_000
   claim @round == old @round and identical(@accounts[..added], old @accounts[..])
-  claim @silent_credit_ns == old @silent_credit_ns
+  claim @busy_lead_ns == old @busy_lead_ns
   claim every home in 0..added { @standing(home) == (old self).standing(home) }
   claim @backlog() == (old self).backlog()
 
@@ -159,12 +161,11 @@ pub fn Scheduler.withdraw(edit self, home: Size) {
   proof same_balances(old self, self)
 }
 
-// Whether any home that isn't silent has a frame.
 fn Scheduler.has_busy_home(self) -> Bool {
   @light.front is not none or @this_round.front is not none or @next_round.front is not none
 }
 
-fn Scheduler.are_silent_due(self) -> Bool { @silent.front is not none and @silent_credit_ns > 0 }
+fn Scheduler.are_silent_due(self) -> Bool { @silent.front is not none and @busy_lead_ns > 0 }
 
 // Moves the lines on to the home whose turn it is, or returns none if all are idle.
 pub fn Scheduler.start_turn(edit self) -> Size? {
@@ -232,11 +233,11 @@ pub fn Scheduler.end_turn(edit self, home: Size, cost_ns: Cost, standing: Standi
       and ((old self).standing(other) != :busy or @spent(other) == (old self).spent(other) + cost)
   }
 
-  // While another home is busy, a silent one has a turn only on credit, and pays for it in full.
+  // While a home is busy, a silent one has a turn only when it's due, and pays for it in full.
   claim if (old self).standing(home) == :silent {
     every other in 0..@homes() {
       if (old self).standing(other) == :busy {
-        old @silent_credit_ns > 0 and @silent_credit_ns == old @silent_credit_ns - 9 * cost_ns
+        old @busy_lead_ns > 0 and @busy_lead_ns == old @busy_lead_ns - 9 * cost_ns
       }
     }
   }
@@ -264,11 +265,13 @@ pub fn Scheduler.end_turn(edit self, home: Size, cost_ns: Cost, standing: Standi
   proof backlog_grows_at(old self, self, home)
 
   // Within a round, a silent home's burst leaves the balances alone, and any other's lowers them.
-  prove if @round == old @round and was_silent { @credit() == (old self).credit() } by {
+  prove if @round == old @round and was_silent { @spendable_ns() == (old self).spendable_ns() } by {
     same_balances(old self, self)
   }
 
-  prove if @round == old @round and not was_silent { @credit() < (old self).credit() } by {
+  prove if @round == old @round and not was_silent {
+    @spendable_ns() < (old self).spendable_ns()
+  } by {
     one_has_paid(old self, self, home)
   }
 }
@@ -280,7 +283,7 @@ fn Scheduler.charge(edit self, home: Size, cost_ns: Cost) {
   claim @round >= old @round and @debt(home) <= cost_ns and @weight(home) == (old self).weight(home)
   claim @accounts == (old @accounts).with_item_at(home, @accounts[home])
   claim if @silent.front is not none {
-    @silent_credit_ns == min(old @silent_credit_ns + cost_ns, 9 * 16_000_000)
+    @busy_lead_ns == min(old @busy_lead_ns + cost_ns, 9 * 16_000_000)
   }
 
   @accounts[home].charge(@round, cost_ns)
@@ -291,21 +294,21 @@ fn Scheduler.charge(edit self, home: Size, cost_ns: Cost) {
   }
 
   // While no home is silent, this pays off the silent homes' debt, but saves up nothing for them.
-  most_ns = if @silent.front is none { 0 } else { max_silent_credit_ns }
-  @silent_credit_ns = min(@silent_credit_ns + cost_ns, most_ns)
+  most_ns = if @silent.front is none { 0 } else { max_busy_lead_ns }
+  @busy_lead_ns = min(@busy_lead_ns + cost_ns, most_ns)
 }
 
 fn Scheduler.charge_silent(edit self, cost_ns: Cost) {
   claim @has_lines_of(old self) and identical(@accounts, old @accounts)
   claim if @has_busy_home() { @round == old @round } else { @round > old @round }
-  claim if @has_busy_home() { @silent_credit_ns == old @silent_credit_ns - 9 * cost_ns }
+  claim if @has_busy_home() { @busy_lead_ns == old @busy_lead_ns - 9 * cost_ns }
 
-  left_ns = @silent_credit_ns - others_parts * cost_ns
+  left_ns = @busy_lead_ns - busy_parts * cost_ns
   if @has_busy_home() {
-    @silent_credit_ns = left_ns
+    @busy_lead_ns = left_ns
   } else {
     // Air that nobody else wanted puts them no further in debt, and pays off the idle homes' debts.
-    @silent_credit_ns = max(left_ns, min(@silent_credit_ns, 0))
+    @busy_lead_ns = max(left_ns, min(@busy_lead_ns, 0))
     @round += cost_ns.ceil_div(quantum_ns)
   }
 }

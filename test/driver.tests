@@ -11,7 +11,7 @@ const home_count = 4
 type Which = Int where 0 <= it < home_count
 
 // An answer's bits are the frames that were lost.
-type Behavior = answers(u64) | is_silent | never_sends | misreports
+type Behavior = answers(u64) | never_answers | never_sends | misreports
 
 type Step =
   | enqueue(Which, FrameSize, u8)
@@ -25,7 +25,7 @@ fn Behavior.report(self, burst: Burst) -> Report {
   unsent = Report { burst_id: burst.id, attempts: [0; 4], arrived: 0 }
   match self {
     :answers(lost) => one_try(burst.id, burst.frames.bits & ~lost)
-    :is_silent => {
+    :never_answers => {
       var report = unsent
       for index, stage in burst.chain.stages { report.attempts[index] = stage.tries }
       report
@@ -53,11 +53,11 @@ type Model {
   this_round: List<Int> = [],
   next_round: List<Int> = [],
   silent: List<Int> = [],
-  silent_credit_ns: Int = 0,
+  busy_lead_ns: Int = 0,
   ids: BurstIds = BurstIds(),
 }
 
-fn Model.are_silent_due(self) -> Bool { not @silent.is_empty() and @silent_credit_ns > 0 }
+fn Model.are_silent_due(self) -> Bool { not @silent.is_empty() and @busy_lead_ns > 0 }
 
 fn Model.pass_round(edit self) {
   for which, weight in @weights {
@@ -99,12 +99,12 @@ fn Model.end_turn(edit self, which: Int, cost_ns: Int) {
     }
 
     // The silent homes save up at most 16 ms of their own, which is nine times as much of this.
-    @silent_credit_ns = min(@silent_credit_ns + cost_ns, 9 * 16_000_000)
-    if @silent.is_empty() and @silent_credit_ns > 0 { @silent_credit_ns = 0 }
+    @busy_lead_ns = min(@busy_lead_ns + cost_ns, 9 * 16_000_000)
+    if @silent.is_empty() and @busy_lead_ns > 0 { @busy_lead_ns = 0 }
   } else if @has_busy_home() {
-    @silent_credit_ns -= 9 * cost_ns
+    @busy_lead_ns -= 9 * cost_ns
   } else {
-    @silent_credit_ns -= (9 * cost_ns).clamp(0, max(@silent_credit_ns, 0))
+    @busy_lead_ns -= (9 * cost_ns).clamp(0, max(@busy_lead_ns, 0))
     for _ in 0..cost_ns by 1_000_000 { @pass_round() }
   }
 
@@ -150,7 +150,7 @@ fn Model.serve(edit self, edit driver: Driver, behavior: Behavior) {
 
   expect card.sent == (which, burst)
   cost_ns = match behavior {
-    :answers(_) | :is_silent => home.totals.airtime_ns - airtime_before_ns
+    :answers(_) | :never_answers => home.totals.airtime_ns - airtime_before_ns
     :never_sends | :misreports => burst.chain.worst_case_ns(burst.bytes)
   }
 
@@ -213,7 +213,7 @@ test "a driver agrees with the plain list when silent homes wait behind long bur
   compare_with_model(weights, [
     :enqueue(0, sizes[0], 0),
     :enqueue(1, sizes[1], 0),
-    :serve(:is_silent, 20),
+    :serve(:never_answers, 20),
     :reset(2, 64, extra_us, 0),
     :enqueue(2, 2304, 63),
     :serve(:never_sends, 255),

@@ -33,7 +33,7 @@ type Books {
   airtime_ns: Int = 0,
   probes: Int = 0,
   probe_ns: Int = 0,
-  is_quiet: Bool = false,
+  was_unanswered: Bool = false,
 }
 
 fn Books.missing(self) -> List<Frame> { @frames.filter(frame => not frame.is_acknowledged) }
@@ -59,7 +59,7 @@ fn worst_ns(burst: Burst, frames: [Frame]) -> Int {
 // those.
 fn Books.start(edit self, burst: Burst, settings: Settings) -> List<Frame> {
   var frames =
-    copy @missing().first_items(if @is_quiet { 1 } else if burst.is_probe { 4 } else { 64 })
+    copy @missing().first_items(if @was_unanswered { 1 } else if burst.is_probe { 4 } else { 64 })
   frames.retain(frame => @is_in_window(frame.number))
   while worst_ns(burst, frames) > Int(settings.time_limit_us) * 1000 { _ = frames.pop() }
   expect burst.frames.numbers().list() == frames.map(frame => frame.number)
@@ -83,7 +83,7 @@ fn Books.finish(edit self, frames: [Frame], tries: [Rate], arrived: [Int]) -> Li
 
   if tries.last() is some(rate) {
     @arrived[Int(rate)] += frames.count(frame => arrived.has(frame.number))
-    @is_quiet = arrived.is_empty()
+    @was_unanswered = arrived.is_empty()
   }
 
   fresh = arrived.filter(number => not @frames[number].is_acknowledged)

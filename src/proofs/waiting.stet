@@ -8,8 +8,8 @@ part of scheduler
 pub spec fn Scheduler.wait(self, home: Size) -> (Int, Int, Int) {
   claim result.0 >= 0 and result.1 >= 0 and result.2 >= 0
 
-  place = @silent.order.find(home) else return (@debt(home), @credit(), max(@silent_credit_ns, 0))
-  if @silent_credit_ns > 0 { (place, 0, @credit()) } else { (place, 1 - @silent_credit_ns, 0) }
+  place = @silent.order.find(home) else return (@debt(home), @spendable_ns(), max(@busy_lead_ns, 0))
+  if @busy_lead_ns > 0 { (place, 0, @spendable_ns()) } else { (place, 1 - @busy_lead_ns, 0) }
 }
 
 pub spec fn is_less(a: (Int, Int, Int), b: (Int, Int, Int)) -> Bool {
@@ -26,24 +26,24 @@ pub spec fn Scheduler.delays_none(self, before: Scheduler) -> Bool {
 }
 
 // How much the homes would have to spend before all were in debt.
-spec fn Scheduler.credit(self) -> Int {
+spec fn Scheduler.spendable_ns(self) -> Int {
   claim result >= 0
 
-  range_list(0, @homes()).sum(home => @credit_of(home))
+  range_list(0, @homes()).sum(home => @spendable_by(home))
 }
 
-spec fn Scheduler.credit_of(self, home: Size) -> Int { max(@balance(home) + 1, 0) }
+spec fn Scheduler.spendable_by(self, home: Size) -> Int { max(@balance(home) + 1, 0) }
 
 proof fn same_balances(before: Scheduler, after: Scheduler) {
   require after.homes() == before.homes()
   require every home in 0..before.homes() { after.balance(home) == before.balance(home) }
 
-  claim after.credit() == before.credit()
+  claim after.spendable_ns() == before.spendable_ns()
 
   sum_same(
     range_list(0, before.homes()),
-    home => after.credit_of(home),
-    home => before.credit_of(home),
+    home => after.spendable_by(home),
+    home => before.spendable_by(home),
   )
 }
 
@@ -54,12 +54,12 @@ proof fn one_has_paid(before: Scheduler, after: Scheduler, home: Size) {
     other == home or after.balance(other) == before.balance(other)
   }
 
-  claim after.credit() < before.credit()
+  claim after.spendable_ns() < before.spendable_ns()
 
   sum_differs_at(
     range_list(0, before.homes()),
     home,
-    other => after.credit_of(other),
-    other => before.credit_of(other),
+    other => after.spendable_by(other),
+    other => before.spendable_by(other),
   )
 }
