@@ -16,6 +16,7 @@ import ./src/learner
 import ./src/line { Line }
 import ./src/numbering
 import ./src/prober
+import ./src/promised
 import ./src/proofs/direct { after_turn, with_window }
 import ./src/rates
 import ./src/scheduler { Scheduler, Standing, is_less }

@@ -143,7 +143,7 @@ proof fn shares_are_close(start: Driver, end: Driver, a: HomeId, b: HomeId) {
   claim end.is_fair(a, a_ns, b, b_ns)
 
   // Each has spent what the same rounds paid it, to within its allowance.
-  pay_ns = (end.scheduler.round - start.scheduler.round) * 1_000_000
+  pay_ns = (end.scheduler.round - start.scheduler.round) * promised.quantum_ns
   both_near(
     pay_ns,
     a_ns,
@@ -178,7 +178,7 @@ spec fn Driver.is_fair(self, a: HomeId, a_ns: Int, b: HomeId, b_ns: Int) -> Bool
 }
 
 spec fn Driver.allowance_ns(self, id: HomeId) -> Int {
-  16_000_000 + min(Int(@slots[id].highest_limit_us) * 1000, 925_000_000)
+  promised.max_balance_ns + min(Int(@slots[id].highest_limit_us) * 1000, promised.max_cost_ns)
 }
 
 // While any home is busy, the silent homes never hold the air for longer than 16 ms and one more
@@ -190,8 +190,9 @@ internal fn silent_runs_are_short(edit driver: Driver, calls: [Call]) -> ProofOn
   spec var longest_ns = 0  // The longest that they'd done so when they got one more burst.
   for call in calls {
     // Each burst of a run uses up the lead, which never starts above what pays for 16 ms.
-    invariant longest_ns < 16_000_000
-    invariant 9 * run_ns + driver.scheduler.busy_lead_ns <= 9 * 16_000_000
+    invariant longest_ns < promised.max_silent_savings_ns
+    invariant promised.busy_parts * run_ns + driver.scheduler.busy_lead_ns
+      <= promised.max_busy_lead_ns
 
     spec before = driver
     sent = make_call(edit driver, call) else continue
@@ -200,7 +201,7 @@ internal fn silent_runs_are_short(edit driver: Driver, calls: [Call]) -> ProofOn
     spec run_ns = if is_held_up { run_ns + sent.counted_ns(sent.home) } else { 0 }
   }
 
-  proof_only(longest_ns < 16_000_000)
+  proof_only(longest_ns < promised.max_silent_savings_ns)
 }
 
 // A caller who never stops asking for turns, and makes whichever calls it likes between them.

@@ -17,7 +17,7 @@ spec fn Driver.is_held_up_by(self, id: HomeId) -> Bool {
 // The silent homes were due a burst, and have paid for this one in full.
 spec fn Driver.has_spent_busy_lead(self, before: Driver, spent_ns: Int) -> Bool {
   before.scheduler.busy_lead_ns > 0
-    and @scheduler.busy_lead_ns == before.scheduler.busy_lead_ns - 9 * spent_ns
+    and @scheduler.busy_lead_ns == before.scheduler.busy_lead_ns - promised.busy_parts * spent_ns
 }
 
 // Every home is as it was.

@@ -1,4 +1,6 @@
 // What one home has saved up or owes, in nanoseconds of airtime.
+import ./promised
+import ./rates { try_overhead_ns }
 
 // A home's share of the air, compared with the others'.
 pub type Weight = Int where 1 <= it <= 16
@@ -13,7 +15,7 @@ pub const max_balance_ns = 16_000_000
 pub const max_cost_ns = 925_000_000
 
 // What a burst counts for. The least is one try.
-pub type Cost = Int where 300_000 <= it <= max_cost_ns
+pub type Cost = Int where try_overhead_ns <= it <= max_cost_ns
 
 // A home only gets a turn while it isn't in debt, so it never owes more than one burst.
 pub type Balance = Int where -max_cost_ns <= it <= max_balance_ns
@@ -32,7 +34,7 @@ pub type Account {
 pub fn Account.new(round: Size, weight: Weight) -> Account { Account { weight, as_of: round } }
 
 pub spec fn Account.exact_balance(self, round: Int) -> Int {
-  min(@balance_ns + (round - @as_of) * @weight * 1_000_000, 16_000_000)
+  min(@balance_ns + (round - @as_of) * @weight * promised.quantum_ns, promised.max_balance_ns)
 }
 
 pub fn Account.balance(self, round: Size) -> Balance {

@@ -1,4 +1,5 @@
 // What the driver hands to the card, what the card hands back, and what that report means.
+import ./promised
 import ./rates { BurstBytes, Chain, FrameSize, Rate, framing_bytes, max_frames }
 import ./window { Frames }
 
@@ -61,7 +62,7 @@ internal fn Burst.report_fault(self, report: Report, sent_end: Size) -> BadRepor
 pub fn Burst.airtime_ns(self, report: Report) -> Int {
   claim result == range_list(0, 4).sum(
     index => Int(report.attempts[index])
-      * (300_000 + @bytes * @chain.stages[index].rate.ns_per_byte)
+      * (promised.try_overhead_ns + @bytes * @chain.stages[index].rate.ns_per_byte)
   )
 
   claim if every index in 0..4 { report.attempts[index] <= @chain.stages[index].tries } {

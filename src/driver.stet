@@ -263,14 +263,15 @@ pub fn Driver.serve_next(edit self) -> Turn? fails CardFault uses Card {
 
   // One call may take 926 steps for each busy home. But each step was paid for by an earlier burst,
   // which pays for one for each millisecond that it counts for.
-  claim Line.leave.calls.size <= 926 * (old @scheduler).in_rounds()
+  claim Line.leave.calls.size <= promised.max_steps_per_home * (old @scheduler).in_rounds()
   claim if Card.transmit never called {
     Line.leave.calls.size + @scheduler.backlog() <= (old @scheduler).backlog()
   }
 
   claim every Card.transmit(_, burst) returned report {
     Line.leave.calls.size + @scheduler.backlog()
-      <= (old @scheduler).backlog() + counted_ns(burst, report, fails).ceil_div(1_000_000)
+      <= (old @scheduler).backlog()
+        + counted_ns(burst, report, fails).ceil_div(promised.ns_per_step)
   }
 
   id = HomeId.at(@slots, try @scheduler.start_turn())

@@ -4,6 +4,7 @@ import ./judging { is_judged_by, learn }
 import ./learner { Estimate, Learner }
 import ./numbering { BurstIds }
 import ./prober { Percent, Prober, probe_frames }
+import ./promised
 import ./rates {
   Airtime, Chain, FrameSize, Rate, Stage, any_frame_fits, capacity_is_exact, max_frames,
 }
@@ -208,7 +209,9 @@ pub fn Home.start_burst(edit self, edit ids: BurstIds) -> Burst? {
   // The card is told each frame's own length.
   claim if result is some(burst) {
     every number: Int {
-      if burst.frames.has(number) { burst.frame_bytes(number) == @size_of(number) + 40 }
+      if burst.frames.has(number) {
+        burst.frame_bytes(number) == @size_of(number) + promised.framing_bytes
+      }
     }
   }
 
@@ -277,7 +280,7 @@ spec fn Home.fits_time_limit(self, burst: Burst) -> Bool {
 
 // The longest burst of up to max_count frames that keeps to the time limit with this chain.
 fn Home.fitted(self, id: Size, chain: Chain, max_count: Int) -> Burst {
-  proved require chain.tries() <= 5 and max_count > 0 and not @window.is_empty()
+  proved require chain.tries() <= promised.max_tries and max_count > 0 and not @window.is_empty()
   claim @may_send(result) and result.id == id and result.chain == chain and not result.is_probe
 
   limit_ns = Int(@settings.time_limit_us) * 1000
@@ -290,7 +293,7 @@ fn Home.fitted(self, id: Size, chain: Chain, max_count: Int) -> Burst {
 // A probe gets a single try, so its cost is known in advance. Then it falls back on the usual
 // chain.
 fn Home.paid_probe(edit self, id: Size, usual: Chain) -> Burst? {
-  proved require usual.tries() <= 5 and not @window.is_empty()
+  proved require usual.tries() <= promised.max_tries and not @window.is_empty()
   claim identical(self, Home { ..old self, prober: @prober })
   claim if result is some(burst) {
     @may_send(burst)

@@ -1,4 +1,5 @@
 // The card's speeds, the retry chains made of them, and how long each holds the air.
+import ./promised
 
 // Single-stream 802.11n on a 20 MHz channel, slowest first. ns_per_byte is rounded up, so that
 // airtime is never underestimated and needs no division.
@@ -78,7 +79,7 @@ pub fn Chain.capacity(self, limit_ns: Size) -> Int {
 }
 
 pub proof fn any_frame_fits(chain: Chain, limit_ns: Size) {
-  require chain.tries() <= 5, limit_ns >= 16_000_000
+  require chain.tries() <= promised.max_tries, limit_ns >= promised.min_time_limit_ns
   claim chain.capacity(limit_ns) >= max_frame_size + framing_bytes
 }
 

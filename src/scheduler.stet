@@ -6,6 +6,7 @@ part proofs/backlog, proofs/waiting
 
 import ./account { Account, Cost, Weight, max_balance_ns, quantum_ns }
 import ./line { Line }
+import ./promised
 
 // The silent homes get one part of the air for every this many that the busy ones get.
 const busy_parts = 9
@@ -29,7 +30,7 @@ pub type Scheduler {
   // silent homes are due a burst, and have saved up a ninth as much airtime of their own.
   pub readonly busy_lead_ns: Int = 0,
 }
-  claim @busy_lead_ns <= 9 * 16_000_000
+  claim @busy_lead_ns <= promised.max_busy_lead_ns
   claim @light.homes() == @homes() and @silent.homes() == @homes()
   claim @this_round.homes() == @homes() and @next_round.homes() == @homes()
   claim every account in @accounts { account.as_of <= @round }
@@ -89,7 +90,7 @@ spec fn Scheduler.has_lines_of(self, before: Scheduler) -> Bool {
 // is busy, this rises by just what its bursts count for.
 pub spec fn Scheduler.spent(self, home: Size) -> Int {
   account = @accounts.get(home) else return 0
-  @round * account.weight * 1_000_000 - account.exact_balance(@round)
+  @round * account.weight * promised.quantum_ns - account.exact_balance(@round)
 }
 
 // Light homes go first, then the silent ones if they're due, and then a home that isn't in debt.
@@ -104,7 +105,7 @@ pub fn Scheduler.add_home(edit self, weight: Weight) {
   spec added = (old self).homes()
 
   claim @homes() == added + 1 and @standing(added) == :idle and @weight(added) == weight
-  claim @balance(added) == 16_000_000
+  claim @balance(added) == promised.max_balance_ns
   claim @round == old @round and identical(@accounts[..added], old @accounts[..])
   claim @busy_lead_ns == old @busy_lead_ns
   claim every home in 0..added { @standing(home) == (old self).standing(home) }
@@ -185,18 +186,19 @@ pub fn Scheduler.start_turn(edit self) -> Size? {
 
   claim @delays_none(old self)
 
-  // A step passes over one home. Each was paid for by a burst, and no debt outlasts 925 rounds.
+  // A step passes over one home. Each was paid for by a burst, and the rounds pay off any debt.
   claim terminates
   claim Line.leave.calls.size + @backlog() <= (old self).backlog()
-  claim Line.leave.calls.size <= 926 * (old self).in_rounds()
+  claim Line.leave.calls.size <= promised.max_steps_per_home * (old self).in_rounds()
 
   if @light.front is some(home) { return home }
   if @are_silent_due() or not @has_busy_home() { return @silent.front }
 
   spec first_round = @round
   loop {
-    decreases (first_round + 925 - @round, @left_in_round())
-    invariant 0 <= @round - old @round <= 925 and @in_rounds() == (old self).in_rounds()
+    decreases (first_round + promised.max_rounds_in_debt - @round, @left_in_round())
+    invariant 0 <= @round - old @round <= promised.max_rounds_in_debt
+      and @in_rounds() == (old self).in_rounds()
     invariant Line.leave.calls.size + @this_round.order.size
       <= (@round - old @round + 1) * @in_rounds()
     invariant Line.leave.calls.size + @backlog() <= (old self).backlog()
@@ -224,7 +226,7 @@ pub fn Scheduler.end_turn(edit self, home: Size, cost_ns: Cost, standing: Standi
   proved require home < @homes() and @is_next(home)
   claim @standing(home) == standing and @moved_only(old self, home)
   claim every other in 0..@homes() { @weight(other) == (old self).weight(other) }
-  claim @backlog() <= (old self).backlog() + cost_ns.ceil_div(1_000_000)
+  claim @backlog() <= (old self).backlog() + cost_ns.ceil_div(promised.ns_per_step)
 
   // Only the home that was served pays, and not if it was silent.
   claim every other in 0..@homes() {
@@ -237,7 +239,7 @@ pub fn Scheduler.end_turn(edit self, home: Size, cost_ns: Cost, standing: Standi
   claim if (old self).standing(home) == :silent {
     every other in 0..@homes() {
       if (old self).standing(other) == :busy {
-        old @busy_lead_ns > 0 and @busy_lead_ns == old @busy_lead_ns - 9 * cost_ns
+        old @busy_lead_ns > 0 and @busy_lead_ns == old @busy_lead_ns - promised.busy_parts * cost_ns
       }
     }
   }
@@ -283,7 +285,7 @@ fn Scheduler.charge(edit self, home: Size, cost_ns: Cost) {
   claim @round >= old @round and @debt(home) <= cost_ns and @weight(home) == (old self).weight(home)
   claim @accounts == (old @accounts).with_item_at(home, @accounts[home])
   claim if @silent.front is not none {
-    @busy_lead_ns == min(old @busy_lead_ns + cost_ns, 9 * 16_000_000)
+    @busy_lead_ns == min(old @busy_lead_ns + cost_ns, promised.max_busy_lead_ns)
   }
 
   @accounts[home].charge(@round, cost_ns)
@@ -301,7 +303,9 @@ fn Scheduler.charge(edit self, home: Size, cost_ns: Cost) {
 fn Scheduler.charge_silent(edit self, cost_ns: Cost) {
   claim @has_lines_of(old self) and identical(@accounts, old @accounts)
   claim if @has_busy_home() { @round == old @round } else { @round > old @round }
-  claim if @has_busy_home() { @busy_lead_ns == old @busy_lead_ns - 9 * cost_ns }
+  claim if @has_busy_home() {
+    @busy_lead_ns == old @busy_lead_ns - promised.busy_parts * cost_ns
+  }
 
   left_ns = @busy_lead_ns - busy_parts * cost_ns
   if @has_busy_home() {

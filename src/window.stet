@@ -2,6 +2,7 @@
 //
 // Frames are numbered from 0 and the numbers never wrap, so an old one can't be mistaken for a new
 // one. A card that needs 802.11's sequence numbers takes the low 12 bits.
+import ./promised
 import ./rates { BurstBytes, FrameSize, framing_bytes, max_frames }
 
 // Up to 64 frames. Bit i stands for the frame whose number is first + i.
@@ -87,13 +88,13 @@ pub fn Window.room(self) -> Int { max(@start + @size - @end, 0) }
 // The size that a missing frame was queued with.
 pub spec fn Window.size_of(self, number: Int) -> Int { @sizes[number.floor_mod(max_frames)] }
 
-// The length of some missing frames on the air: each one's size, and 40 bytes of framing.
+// The length of some missing frames on the air: each one's size, and its framing.
 pub spec fn Window.length_of(self, frames: Frames) -> Int {
   range_list(0, 64).sum(at => @length_at(frames, at))
 }
 
 spec fn Window.length_at(self, frames: Frames, at: Int) -> Int {
-  if has_bit(frames.bits, at) { @size_of(frames.first + at) + 40 } else { 0 }
+  if has_bit(frames.bits, at) { @size_of(frames.first + at) + promised.framing_bytes } else { 0 }
 }
 
 // Queues a frame and returns its number, or returns none if the window is full.
@@ -129,7 +130,11 @@ pub fn Window.select(self, max_count: Int, max_bytes: Int) -> Selection {
     }
   }
 
-  claim if @waiting != 0 and max_count > 0 and max_bytes >= 2304 + 40 { result.frames.has(@start) }
+  claim if @waiting != 0
+      and max_count > 0
+      and max_bytes >= promised.max_frame_size + promised.framing_bytes {
+    result.frames.has(@start)
+  }
 
   sendable = @waiting & (u64.max_value() >> (max_frames - @size))
   var left = sendable, bytes = 0
@@ -161,7 +166,8 @@ proof fn one_more_frame(window: Window, fewer: u64, more: u64, at: Int) {
 
   spec before = Frames { first: window.start, bits: fewer }
   spec after = Frames { first: window.start, bits: more }
-  claim window.length_of(after) == window.length_of(before) + window.size_of(window.start + at) + 40
+  claim window.length_of(after)
+    == window.length_of(before) + window.size_of(window.start + at) + promised.framing_bytes
 
   sum_differs_at(
     range_list(0, 64),

@@ -15,7 +15,7 @@ pub spec fn Scheduler.backlog(self) -> Int {
 }
 
 spec fn Scheduler.steps_owed(self, home: Size) -> Int {
-  @debt(home).ceil_div(1_000_000) + Int(@this_round.order.has(home))
+  @debt(home).ceil_div(promised.ns_per_step) + Int(@this_round.order.has(home))
 }
 
 // The backlog changes by no more than what one home is owed, if no other is owed more than it was.
