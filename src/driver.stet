@@ -175,109 +175,56 @@ pub fn Driver.enqueue(edit self, id: HomeId, size: FrameSize) -> Size? {
 // card's report can't be true it's ignored, and the burst's frames wait for the home's next turn.
 // Its work is constant on average, but one call may pass over each busy home many times.
 pub fn Driver.serve_next(edit self) -> Turn? fails CardFault uses Card {
-  // The card gets only what a Home has built, so a Home's rules hold for all that goes on the air.
-  claim before Card.transmit(_, sent) {
-    last Home.start_burst returned some(built) and sent == built
-  }
+  spec start = old self
 
-  claim before Card.transmit(id, sent) { may_go_on_air(sent, (old self).home(id)) }
+  // The card gets only what a Home has built, so a Home's rules hold for all that goes on the air.
+  claim before Card.transmit(id, sent) {
+    last Home.start_burst returned some(built)
+      and sent == built
+      and may_go_on_air(sent, start.home(id))
+  }
 
   // There's one burst if any home has a frame to send, and otherwise none.
-  claim Card.transmit.calls.size <= 1
-  claim (Card.transmit called) == (old @slots).any(slot => slot.home.missing().bits != 0)
+  claim Card.transmit.calls.size <= 1 and @slots.size == start.slots.size
+  claim (Card.transmit called) == start.slots.any(slot => slot.home.missing().bits != 0)
   claim (Card.transmit called) == (fails or result is not none)
-  claim @slots.size == old @slots.size
-  claim if Card.transmit never called { @has_homes_of(old self) }
-
-  // Each burst's id is higher than any before it, and a report that quotes another is refused.
-  claim every Card.transmit(_, burst) returned report {
-    (old @ids).next_id() <= burst.id < @ids.next_id() and (fails or report.burst_id == burst.id)
+  claim if Card.transmit never called {
+    @has_homes_of(start) and @paid_for_steps(start, Line.leave.calls.size, 0)
   }
 
-  // The home that's served hears the card's report, and no other changes.
-  claim every Card.transmit(id, _) returned report {
-    identical(@home(id), after_turn((old self).home(id), old @ids, report))
-      and @changed_only(old self, id)
-  }
-
-  claim every Card.transmit(_, burst) returned report {
-    if burst.matches(report) { succeeds }
+  // The home that's served hears the card's report, and the scheduler charges for the burst.
+  claim every Card.transmit(id, burst) returned report {
+    spent_ns = counted_ns(burst, report, fails)
+    identical(@home(id), after_turn(start.home(id), start.ids, report))
+      and @changed_only(start, id)
+      and @checked_report(start, burst, report, fails)
+      and judged_only_tried_speeds(start.home(id), @home(id), burst, report, fails)
+      and @charged_for_turn(start, id, spent_ns)
+      and @brought_others_nearer(start, id)
+      and @paid_for_steps(start, Line.leave.calls.size, spent_ns)
   }
 
   // The caller is told which home was served, and of just the frames that left its queue.
   claim every Card.transmit(id, _) returned report {
     if succeeds {
-      result is some(turn)
-        and turn.home == id
-        and bursts.delivers(
-          report,
-          turn.delivered,
-          (old self).home(id).missing(),
-          @home(id).missing(),
-        )
+      result is some(turn) and turn.tells_of(id, report, start.home(id), @home(id))
     }
   }
 
   // A fault names the home that was served, and costs it no frame.
   claim every Card.transmit(id, _) returned _ {
     if fails fault {
-      fault.home == id and @home(id).missing() == (old self).home(id).missing()
+      fault.home == id and @home(id).missing() == start.home(id).missing()
     }
   }
 
-  // A speed that wasn't tried is neither credited nor blamed, and nor is any after a fault.
-  claim every Card.transmit(id, burst) returned report {
-    every rate: Rate {
-      if fails or not bursts.was_tried_at(rate, burst, report) {
-        @home(id).estimate(rate) == (old self).home(id).estimate(rate)
-      }
-    }
-  }
-
-  // Each busy home spends just what its own burst counts for.
-  claim every Card.transmit(id, burst) returned report {
-    every number, slot in old @slots {
-      if standing_of(slot.home) == :busy {
-        @scheduler.spent(number)
-          == (old @scheduler).spent(number)
-            + if number == Int(id) { counted_ns(burst, report, fails) } else { 0 }
-      }
-    }
-  }
-
-  // While a home is busy, the silent ones spend only what they've saved up.
-  claim every Card.transmit(id, burst) returned report {
-    if (old self).is_held_up_by(id) {
-      @has_spent_busy_lead(old self, counted_ns(burst, report, fails))
-    }
-  }
-
-  // Every other home with a frame comes nearer to its turn.
-  claim every Card.transmit(id, _) returned _ {
-    every number, slot in old @slots {
-      if number != Int(id) and slot.home.missing().bits != 0 {
-        is_less(@scheduler.wait(number), (old @scheduler).wait(number))
-      }
-    }
-  }
-
-  // One call may take 926 steps for each busy home. But each step was paid for by an earlier burst,
-  // which pays for one for each millisecond that it counts for.
-  claim Line.leave.calls.size <= promised.max_steps_per_home * (old @scheduler).in_rounds()
-  claim if Card.transmit never called {
-    Line.leave.calls.size + @scheduler.backlog() <= (old @scheduler).backlog()
-  }
-
-  claim every Card.transmit(_, burst) returned report {
-    Line.leave.calls.size + @scheduler.backlog()
-      <= (old @scheduler).backlog()
-        + counted_ns(burst, report, fails).ceil_div(promised.ns_per_step)
-  }
+  // However many steps were paid for, one call takes only so many for each busy home.
+  claim Line.leave.calls.size <= promised.max_steps_per_home * start.scheduler.in_rounds()
 
   id = HomeId.at(@slots, try @scheduler.start_turn())
 
   // The scheduler sees the homes as they are, so it knows when a silent one holds up another.
-  prove if (old self).is_held_up_by(id) {
+  prove if start.is_held_up_by(id) {
     @scheduler.standing(Int(id)) == :silent
       and any other in 0..@scheduler.homes() { @scheduler.standing(other) == :busy }
   }
@@ -285,14 +232,29 @@ pub fn Driver.serve_next(edit self) -> Turn? fails CardFault uses Card {
   edit slot = @slots[id]
   burst = slot.home.start_burst(edit @ids) else panic("a home that gets a turn has a frame")
   report = Card.transmit(id, burst)
-  worst_case_ns = burst.chain.worst_case_ns(burst.bytes)
-  delivered = slot.home.finish_burst(report) catch reason {
-    slot.home.cancel_burst()
-    @scheduler.end_turn(Int(id), worst_case_ns, standing_of(slot.home))
-    fail CardFault { home: id, reason }
+  outcome = settle(edit slot.home, report)
+  is_believed = outcome is :accepted(_) and bursts.was_tried(report)
+  cost_ns = if is_believed {
+    burst.airtime_ns(report)
+  } else {
+    burst.chain.worst_case_ns(burst.bytes)
   }
 
-  cost_ns = if bursts.was_tried(report) { burst.airtime_ns(report) } else { worst_case_ns }
   @scheduler.end_turn(Int(id), cost_ns, standing_of(slot.home))
-  Turn { home: id, delivered }
+  match outcome {
+    :accepted(delivered) => Turn { home: id, delivered }
+    :refused(reason) => fail CardFault { home: id, reason }
+  }
+}
+
+type Settlement = accepted(Frames) | refused(BadReport)
+
+// Finishes the burst in flight, or cancels it if the report is refused.
+fn settle(edit home: Home, report: Report) -> Settlement {
+  delivered = home.finish_burst(report) catch reason {
+    home.cancel_burst()
+    return :refused(reason)
+  }
+
+  :accepted(delivered)
 }
