@@ -9,6 +9,9 @@ pub module
 import random
 import ./ratepicker { Airtime, Burst, Card, HomeId, Rate, Report, WindowSize }
 
+// The length on the air of a full-sized frame: 1,500 bytes of payload, and 40 of framing.
+const full_frame_bytes = 1540.0
+
 // The signal-to-noise ratio at which half of all full-sized frames arrive.
 table threshold_db(rate: Rate) -> F64 {
   :mcs0 => 3.0
@@ -33,20 +36,20 @@ pub fn Link.chance(self, rate: Rate, bytes: Int) -> F64 {
 
   if @snr_db < 0.0 { return 0.0 }
   full_sized = 1.0 / (1.0 + (1.5 * (threshold_db(rate) - @snr_db)).exp())
-  full_sized.pow(F64(bytes) / 1540.0)
+  full_sized.pow(F64(bytes) / full_frame_bytes)
 }
 
-type Receiver {
-  window: WindowSize,
+// A set of frames that have arrived at a home.
+type Arrivals {
   start: Int = 0,  // The oldest frame that hasn't arrived.
   held: u64 = 0,   // Bit i is set if frame start + i has arrived.
 }
 
-fn Receiver.has(self, number: Int) -> Bool {
+fn Arrivals.has(self, number: Int) -> Bool {
   number < @start or (number - @start < 64 and ((@held >> (number - @start)) & 1) == 1)
 }
 
-fn Receiver.accept(edit self, number: Int) {
+fn Arrivals.accept(edit self, number: Int) {
   if number < @start { return }
   @held |= u64(1) << (number - @start)
   while (@held & 1) == 1 {
@@ -55,7 +58,7 @@ fn Receiver.accept(edit self, number: Int) {
   }
 }
 
-fn Receiver.bitmap(self, first: Int) -> u64 {
+fn Arrivals.bitmap(self, first: Int) -> u64 {
   var bits: u64 = 0
   for at in 0..64 { bits |= u64(Int(@has(first + at))) << at }
   bits
@@ -63,14 +66,14 @@ fn Receiver.bitmap(self, first: Int) -> u64 {
 
 type Neighbor {
   link: Link,
-  receiver: Receiver,
-  told: Receiver,         // The receiver as it was at the last answer that the driver accepted.
-  told_before: Receiver,  // What `told` was before the last report, in case that isn't accepted.
+  window: WindowSize,
+  arrived: Arrivals = Arrivals {},      // What its receiver has.
+  told: Arrivals = Arrivals {},         // What it had at the last answer that the driver accepted.
+  told_before: Arrivals = Arrivals {},  // What `told` was before the last report, to go back to.
 }
 
-fn Neighbor.new(link: Link, window: WindowSize) -> Neighbor {
-  empty = Receiver { window }
-  Neighbor { link, receiver: empty, told: empty, told_before: empty }
+fn connected(neighbors: Map<HomeId, Neighbor>, home: HomeId) -> edit Neighbor {
+  neighbors.get(home) else panic("that home isn't connected")
 }
 
 type Breach = wrong_last_speed | resent_after_acknowledgment | beyond_window
@@ -79,7 +82,7 @@ fn Neighbor.breach(self, burst: Burst) -> Breach? {
   if burst.chain.stages[3].rate != :mcs0 { return :wrong_last_speed }
   for number in burst.frames.numbers() {
     if @told.has(number) { return :resent_after_acknowledgment }
-    if number >= @receiver.start + @receiver.window { return :beyond_window }
+    if number >= @arrived.start + @window { return :beyond_window }
   }
 
   none
@@ -90,13 +93,16 @@ fn Neighbor.try_once(edit self, burst: Burst, rate: Rate, edit rng: random.Rng) 
   var heard = false
   for number in burst.frames.numbers() {
     if rng.chance(@link.chance(rate, burst.frame_bytes(number))) {
-      @receiver.accept(number)
+      @arrived.accept(number)
       heard = true
     }
   }
 
   heard and not rng.chance(@link.answer_loss)
 }
+
+// The card's own formula for one try, which checks the driver's: 300 us, and then the burst's bits.
+fn try_ns(burst: Burst, rate: Rate) -> Int { 300_000 + burst.bytes * 8_000_000 / rate.kbps }
 
 pub type SimulatedCard {
   rng: random.Rng,
@@ -108,35 +114,33 @@ pub fn SimulatedCard.new(seed: Int) -> SimulatedCard { SimulatedCard { rng: rand
 
 // Gives a home a link and an empty receiver. Call it again whenever the driver resets that home.
 pub fn SimulatedCard.connect(edit self, home: HomeId, link: Link, window: WindowSize = 64) {
-  @neighbors[home] = Neighbor(link, window)
+  @neighbors[home] = Neighbor { link, window }
 }
 
 pub fn SimulatedCard.set_link(edit self, home: HomeId, link: Link) {
-  edit neighbor = @neighbors.get(home) else panic("that home isn't connected")
-  neighbor.link = link
+  connected(edit @neighbors, home).link = link
 }
 
 // The receiver keeps all that it has received, even beyond the new window.
 pub fn SimulatedCard.set_window(edit self, home: HomeId, window: WindowSize) {
-  edit neighbor = @neighbors.get(home) else panic("that home isn't connected")
-  neighbor.receiver.window = window
+  connected(edit @neighbors, home).window = window
 }
 
 // Tells the card that its last report for this home wasn't accepted, as after a timeout. The
 // receiver keeps its frames, but those that only this report acknowledged may be sent again.
 pub fn SimulatedCard.discard_report(edit self, home: HomeId) {
-  edit neighbor = @neighbors.get(home) else panic("that home isn't connected")
+  edit neighbor = connected(edit @neighbors, home)
   neighbor.told = neighbor.told_before
 }
 
 // How many frames the home has received with none missing before them.
 pub fn SimulatedCard.received(self, home: HomeId) -> Int {
-  (@neighbors.get(home) else panic("that home isn't connected")).receiver.start
+  connected(@neighbors, home).arrived.start
 }
 
 pub SimulatedCard is Card {
   fn transmit(edit self, home: HomeId, burst: Burst) -> Report {
-    edit neighbor = @neighbors.get(home) else panic("that home isn't connected")
+    edit neighbor = connected(edit @neighbors, home)
     if neighbor.breach(burst) is some(breach) { panic("the driver broke a rule: {breach.name}") }
 
     neighbor.told_before = neighbor.told
@@ -144,10 +148,10 @@ pub SimulatedCard is Card {
     for index, stage in burst.chain.stages {
       while report.attempts[index] < stage.tries {
         report.attempts[index] += 1
-        @elapsed_ns += 300_000 + burst.bytes * 8_000_000 / stage.rate.kbps
+        @elapsed_ns += try_ns(burst, stage.rate)
         if neighbor.try_once(burst, stage.rate, edit @rng) {
-          neighbor.told = neighbor.receiver
-          return Report { ..report, arrived: neighbor.receiver.bitmap(burst.frames.first) }
+          neighbor.told = neighbor.arrived
+          return Report { ..report, arrived: neighbor.arrived.bitmap(burst.frames.first) }
         }
       }
     }

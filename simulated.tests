@@ -20,7 +20,7 @@ fn Lone.time_out(edit self) {
   @card.discard_report(@id)
 }
 
-fn Lone.neighbor(self) -> Neighbor { @card.neighbors.get(@id) else panic("it's connected") }
+fn Lone.neighbor(self) -> Neighbor { connected(@card.neighbors, @id) }
 
 fn Lone.breach(self, burst: Burst) -> Breach? { @neighbor().breach(burst) }
 
@@ -86,7 +86,7 @@ test "below 0 dB no frame arrives, whatever its size or speed" (
   lone.card.set_link(lone.id, Link { snr_db: if snr_db < 0.0 { snr_db } else { -0.01 } })
   report = lone.transmit(Burst { ..burst, chain: Chain(stage, stage, stage) })
   expect report == Report { burst_id: 0, attempts: [5, 5, 5, 1], arrived: 0 }
-  expect lone.neighbor().receiver == Receiver { window: 64 }
+  expect lone.neighbor().arrived == Arrivals {} and lone.neighbor().window == 64
 }
 
 test "a large frame among small ones is lost more often than they are" {
@@ -204,7 +204,7 @@ test "the card catches a resend of just the frames that an accepted report has n
     lone.card.set_link(lone.id, Link { snr_db, answer_loss: F64(exchange.answer_loss) / 255.0 })
     _ = lone.home.enqueue(1500)
     (burst, report) = lone.send()
-    receiver = lone.neighbor().receiver
+    arrived = lone.neighbor().arrived
     if exchange.is_accepted {
       _ = lone.home.finish_burst(report)
       for number in Frames { ..burst.frames, bits: report.arrived }.numbers() {
@@ -214,7 +214,7 @@ test "the card catches a resend of just the frames that an accepted report has n
       for _ in 0..=exchange.extra_timeouts % 3 { lone.time_out() }
     }
 
-    expect lone.neighbor().receiver == receiver
+    expect lone.neighbor().arrived == arrived and lone.neighbor().window == 64
     for number in 0..=exchanges.size { expect lone.catches(number) == acknowledged.has(number) }
   }
 }
