@@ -21,8 +21,8 @@
 ## Other rules
 
 ### Frames and reports
-- A frame's payload is 1 to 2,304 bytes. Frames are numbered from 0 for each home, and numbers never wrap.
 - A burst takes the oldest missing frames in order, and stops at the first that doesn't fit or is beyond the window.
+- Frames that a smaller window leaves outside wait until it reaches them, and meanwhile `room()` is 0.
 - After an unanswered burst, a home gets one frame a burst and no probes until it answers.
 - A report is refused if it's about another burst, has more attempts than the chain allowed, or acknowledges a frame that wasn't sent.
 - A home that's reset starts again from frame 0, so its receiver has to start again too.
@@ -36,7 +36,7 @@
 - In a speed's moving average, a frame counts by its length with its framing. The past counts for at most 64 frames of its mean length, and for half as many after each 100 ms of the home's airtime in which that speed wasn't tried. Nothing ages while a home is idle.
 
 ### Sharing the air
-- A home with a frame queued when a turn is asked for is either busy or silent, and never both. Any other is idle.
+- Whether a home is idle, busy or silent goes by its queue at the moment that a turn is asked for.
 - A burst counts for the airtime of all its reported tries, probes included. The home's statistics leave out one that only counts as if it had used every retry.
 - A burst is paid for by what its home was when it was sent. So a home pays for its own fourth unanswered burst, and the silent homes' tenth pays for the one that it answers.
 - Each home has a balance of airtime, which pays for its bursts. It starts at 16 ms, and never holds more. A home has been taking more than its share if its balance is below zero, and then it's in debt.
@@ -48,5 +48,5 @@
 - The driver has no clock, so no debt is paid off while every home is idle.
 
 ### The simulated card
-- It loses each frame by its own length on the air, with the chance that `Link.chance` gives.
+- A frame arrives with the chance that `Link.chance` gives for its length on the air.
 - Only its last report for a home can be discarded. To do that twice, before any report, or after one with no answer changes nothing.

@@ -8,16 +8,18 @@ cd "$project"
 cp "$package/package.stet" .
 stet add "$package" village/ratepicker
 
-# example NAME: prints the program that README.md marks with example=NAME.
-example() {
-  awk -v mark="example=$1" '/^```/ { on = ($2 == mark); next } on' "$package/README.md"
+# Prints the block of README.md that has this mark.
+block() {
+  awk -v mark="$1" '/^```/ { on = ($2 == mark); next } on' "$package/README.md"
 }
 
-# prints NAME OUTPUT
-prints() {
+example() { block "example=$1"; }
+
+# runs_as_shown NAME: the example prints what README.md says.
+runs_as_shown() {
   example "$1" >main.stet
   stet run main.stet >printed
-  printf '%s\n' "$2" | diff - printed
+  block "output=$1" | diff - printed
 
   # Callers copy the examples, so none may leave a window to be checked by a guard, which panics.
   stet check -v main.stet >said 2>&1
@@ -44,13 +46,9 @@ stops() {
   fi
 }
 
-prints driver "5000 frames delivered, now at 39000 kbit/s"
-prints interrupts "refused: the report isn't about the burst that's in flight
-the clinic got frames [0]"
-prints announcements "room for 0
-20 received, room for 4"
-prints weights "clinic 4, house 2"
-prints timeout "delivered [1], 2 received"
+for name in driver announcements weights interrupts timeout; do
+  runs_as_shown $name
+done
 
 # The card still catches a resend of an earlier report's frame, or of any frame if it isn't told.
 stops timeout 's/school, again)/school, first)/' resent_after_acknowledgment
