@@ -22,7 +22,7 @@ import ./src/rates
 import ./src/scheduler { Scheduler, Standing, is_less }
 import ./src/window
 
-// The Driver, and how it shares the air. Its methods are in src/driver.stet.
+// A home's id and weight in a Driver. The Driver and its methods are in src/driver.stet.
 pub type HomeId = index of Driver.slots
 pub type Weight = account.Weight
 
@@ -33,12 +33,12 @@ pub type WindowSize = window.WindowSize
 pub type TimeLimit = homes.TimeLimit
 pub type Percent = prober.Percent
 
-// Its frames.
+// A home's frames.
 pub type FrameSize = rates.FrameSize
 pub type Frames = window.Frames
 pub type Numbers = window.Numbers
 
-// Its statistics.
+// A home's statistics.
 pub type Totals = homes.Totals
 pub type Estimate = learner.Estimate
 pub type Chance = learner.Chance
